@@ -1,0 +1,23 @@
+# Notes
+
+## Open questions about the spec
+- **Is a step a whole number of ticks?** The spec only says that readings are. A sixtieth of a second
+  isn't a whole number of milliseconds or nanoseconds, and rounding it would drift, so a step may be
+  any fraction of ticks above zero.
+- **Do pausing, resuming and changing speed issue steps?** Here they take a reading and hold the time
+  up to it, and the next `advance` issues the steps. So an input handler can't lose steps by ignoring
+  an answer, and can't take a frame past its catch-up limit.
+- **Can a paused pacer issue steps?** Yes, those that came due before the pause. Otherwise the total
+  would depend on whether the clock was read just before pausing.
+
+## Rules that must always hold
+1. No time is lost or invented. Unpaused time, scaled by the speed then in force, equals the steps
+   issued, plus the time still held, plus the time reported as dropped.
+2. My frame rate doesn't change my simulation. Until the limit bites, reading the clock often or
+   seldom gives the same total steps and the same final fraction.
+3. A frame never has more steps than my limit. No step is put off unless the frame is full, and none
+   is dropped unless the backlog is full too.
+4. The fraction is exact, at least 0 and less than 1.
+5. Time that passes during a pause never turns into steps.
+6. A call that's refused changes nothing, and no reading or speed crashes the pacer.
+7. I'm never stuck at an odd speed: normal speed can always be represented.
