@@ -1,4 +1,7 @@
 // Turns irregular clock readings into whole simulation steps and a fraction of the next.
+//
+// Nothing is ever rounded. The pacer cuts a step into so many equal parts that each tick of the
+// clock is worth a whole number of them, and counts the parts.
 
 pub module
 
@@ -9,3 +12,71 @@ import ./ratio
 pub type Ratio = ratio.Ratio
 pub type Count = ratio.Count
 pub type Positive = ratio.Positive
+
+pub data Settings {
+  // The length of a step in ticks. For 60 steps a second on a millisecond clock, it's
+  // Ratio(1000, 60).
+  step: Ratio,
+  // The catch-up limit, which is the most steps that one frame may have.
+  max_steps: Positive,
+} where step.numerator >= 1
+
+// What to do about a reading.
+pub data Frame {
+  // How many steps to simulate now.
+  steps: Count,
+  // How many steps' worth of time the limit has just thrown away.
+  dropped: Count,
+  // How much of the next step has elapsed. It's less than 1.
+  fraction: Ratio,
+}
+
+// A call that fails with one of these has changed nothing.
+pub type Refusal = clock_ran_backwards | too_many_steps
+
+pub Refusal is Shown {
+  fn text(self) -> Text {
+    match self {
+      :clock_ran_backwards => "the clock reads less than it did before"
+      :too_many_steps => "more steps are due than an Int can count"
+    }
+  }
+}
+
+pub type Pacer {
+  pub readonly settings: Settings,
+  pub readonly last_reading: Int,
+  // The whole steps that are due and haven't been issued.
+  pub readonly backlog: Count,
+  // How many parts of the next step have elapsed.
+  parts: Count,
+} where parts < settings.step.numerator
+
+// Starts counting from the reading `now`.
+pub fn Pacer.new(now: Int, settings: Settings) -> Pacer {
+  Pacer { settings, last_reading: now, backlog: 0, parts: 0 }
+}
+
+// How much of the next step had elapsed at the last reading.
+pub fn Pacer.fraction(self) -> Ratio { Ratio(@parts, @settings.step.numerator) }
+
+// Takes a reading, and issues the steps that are due, up to the limit.
+pub fn Pacer.advance(edit self, now: Int) -> Frame fails Refusal {
+  @accrue(now)
+
+  steps = min(@backlog, @settings.max_steps)
+  dropped = @backlog - steps
+  @backlog = 0
+  Frame { steps, dropped, fraction: @fraction() }
+}
+
+// Adds the time since the last reading to the time that's held.
+fn Pacer.accrue(edit self, now: Int) fails Refusal {
+  if now < @last_reading { fail :clock_ran_backwards }
+
+  // Two readings are less than 2^64 apart and the rate is below 2^63, so this fits.
+  parts = @parts + (i128(now) - @last_reading) * @settings.step.denominator
+  @backlog = Int.of(@backlog + parts / @settings.step.numerator) else fail :too_many_steps
+  @parts = Int(parts % @settings.step.numerator)
+  @last_reading = now
+}

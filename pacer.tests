@@ -1,0 +1,58 @@
+const largest = Int.max_value()
+const smallest = Int.min_value()
+
+fn pacer_at(now: Int, step: Positive, max_steps: Positive = 100) -> Pacer {
+  Pacer(now, Settings { step: Ratio(step), max_steps })
+}
+
+fn frame(steps: Count, fraction: Ratio, dropped: Count = 0) -> Frame {
+  Frame { steps, dropped, fraction }
+}
+
+test "irregular readings become whole steps and a fraction" {
+  var pacer = pacer_at(1000, step: 10)
+  expect pacer.advance(1004) == frame(0, Ratio(2, 5))
+  expect pacer.advance(1010) == frame(1, Ratio(0))
+  expect pacer.advance(1010) == frame(0, Ratio(0))
+  expect pacer.advance(1047) == frame(3, Ratio(7, 10))
+}
+
+test "sixty steps a second don't drift in an hour of milliseconds" {
+  var pacer = Pacer(0, Settings { step: Ratio(1000, 60), max_steps: 5 }), total = 0
+  for now in 0..=3_600_000 by 16 { total += pacer.advance(now).steps }
+  expect total == 216_000 and pacer.fraction() == Ratio(0)
+}
+
+test "a step may be shorter than a tick" {
+  var pacer = Pacer(0, Settings { step: Ratio(2, 5), max_steps: 9 })
+  expect pacer.advance(1) == frame(2, Ratio(1, 2))
+  expect pacer.advance(2) == frame(3, Ratio(0))
+}
+
+test "the limit drops whole steps and keeps the fraction" {
+  var pacer = pacer_at(0, step: 10, max_steps: 3)
+  expect pacer.advance(39) == frame(3, Ratio(9, 10))
+  expect pacer.advance(105) == frame(3, Ratio(1, 2), dropped: 4)
+  expect pacer.advance(110) == frame(1, Ratio(0))
+}
+
+test "a clock that runs backwards is refused, and no time is counted twice" {
+  var pacer = pacer_at(0, step: 10)
+  expect pacer.advance(25) == frame(2, Ratio(1, 2))
+  expect pacer.advance(24) fails :clock_ran_backwards
+  expect pacer.advance(30) == frame(1, Ratio(0))
+}
+
+test "one reading may span the whole range of an Int" {
+  var pacer = pacer_at(smallest, step: 2, max_steps: 1)
+  expect pacer.advance(largest) == frame(1, Ratio(1, 2), dropped: largest - 1)
+}
+
+test "a reading with too many steps is refused, and can be reached in stages" {
+  var pacer = pacer_at(-1, step: 1, max_steps: largest)
+  before = pacer
+  expect pacer.advance(largest) fails :too_many_steps
+  expect pacer == before
+  expect pacer.advance(largest - 1).steps == largest
+  expect pacer.advance(largest).steps == 1
+}
