@@ -19,6 +19,8 @@ pub data Settings {
   step: Ratio,
   // The catch-up limit, which is the most steps that one frame may have.
   max_steps: Positive,
+  // How many steps over the limit may carry over to later frames. The rest are dropped.
+  max_backlog: Count = 0,
 } where step.numerator >= 1
 
 // What to do about a reading.
@@ -62,12 +64,21 @@ pub fn Pacer.fraction(self) -> Ratio { Ratio(@parts, @settings.step.numerator) }
 
 // Takes a reading, and issues the steps that are due, up to the limit.
 pub fn Pacer.advance(edit self, now: Int) -> Frame fails Refusal {
+  claim if fails { identical(self, old self) }
+  claim if succeeds {
+    result.steps <= @settings.max_steps and @backlog <= @settings.max_backlog
+  }
+
+  // Nothing is put off unless the frame is full, or dropped unless the backlog is full too.
+  claim if succeeds and @backlog + result.dropped > 0 { result.steps == @settings.max_steps }
+  claim if succeeds and result.dropped > 0 { @backlog == @settings.max_backlog }
+
   @accrue(now)
 
   steps = min(@backlog, @settings.max_steps)
-  dropped = @backlog - steps
-  @backlog = 0
-  Frame { steps, dropped, fraction: @fraction() }
+  excess = @backlog - steps
+  @backlog = min(excess, @settings.max_backlog)
+  Frame { steps, dropped: excess - @backlog, fraction: @fraction() }
 }
 
 // Adds the time since the last reading to the time that's held.

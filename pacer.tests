@@ -1,8 +1,8 @@
 const largest = Int.max_value()
 const smallest = Int.min_value()
 
-fn pacer_at(now: Int, step: Positive, max_steps: Positive = 100) -> Pacer {
-  Pacer(now, Settings { step: Ratio(step), max_steps })
+fn pacer_at(now: Int, step: Positive, max_steps: Positive = 100, max_backlog: Count = 0) -> Pacer {
+  Pacer(now, Settings { step: Ratio(step), max_steps, max_backlog })
 }
 
 fn frame(steps: Count, fraction: Ratio, dropped: Count = 0) -> Frame {
@@ -55,4 +55,24 @@ test "a reading with too many steps is refused, and can be reached in stages" {
   expect pacer == before
   expect pacer.advance(largest - 1).steps == largest
   expect pacer.advance(largest).steps == 1
+}
+
+test "a backlog is paid off over later frames, and only what doesn't fit is dropped" {
+  var pacer = pacer_at(0, step: 10, max_steps: 3, max_backlog: 4)
+  expect pacer.advance(95) == frame(3, Ratio(1, 2), dropped: 2)
+  expect pacer.backlog == 4
+  expect pacer.advance(100) == frame(3, Ratio(0))
+  expect pacer.advance(100) == frame(2, Ratio(0))
+  expect pacer.backlog == 0
+}
+
+test "the backlog counts toward a reading that has too many steps" {
+  var pacer = pacer_at(0, step: 1, max_steps: 1, max_backlog: largest)
+  expect pacer.advance(largest) == frame(1, Ratio(0))
+  expect pacer.backlog == largest - 1
+
+  pacer = pacer_at(-2, step: 1, max_steps: 1, max_backlog: largest)
+  expect pacer.advance(largest - 2) == frame(1, Ratio(0))
+  expect pacer.advance(largest) fails :too_many_steps
+  expect pacer.advance(largest - 1) == frame(1, Ratio(0))
 }
