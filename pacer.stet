@@ -48,6 +48,7 @@ pub Refusal is Shown {
 pub type Pacer {
   pub readonly settings: Settings,
   pub readonly last_reading: Int,
+  pub readonly is_paused: Bool,
   // The whole steps that are due and haven't been issued.
   pub readonly backlog: Count,
   // How many parts of the next step have elapsed.
@@ -56,7 +57,7 @@ pub type Pacer {
 
 // Starts counting from the reading `now`.
 pub fn Pacer.new(now: Int, settings: Settings) -> Pacer {
-  Pacer { settings, last_reading: now, backlog: 0, parts: 0 }
+  Pacer { settings, last_reading: now, is_paused: false, backlog: 0, parts: 0 }
 }
 
 // How much of the next step had elapsed at the last reading.
@@ -81,12 +82,30 @@ pub fn Pacer.advance(edit self, now: Int) -> Frame fails Refusal {
   Frame { steps, dropped: excess - @backlog, fraction: @fraction() }
 }
 
+// Stops counting time from `now`. Steps that came due before then are still issued by `advance`.
+pub fn Pacer.pause(edit self, now: Int) fails Refusal {
+  claim if succeeds { @is_paused } else { identical(self, old self) }
+
+  @accrue(now)
+  @is_paused = true
+}
+
+// Counts time again from `now`.
+pub fn Pacer.resume(edit self, now: Int) fails Refusal {
+  claim if succeeds { not @is_paused } else { identical(self, old self) }
+
+  @accrue(now)
+  @is_paused = false
+}
+
 // Adds the time since the last reading to the time that's held.
 fn Pacer.accrue(edit self, now: Int) fails Refusal {
   if now < @last_reading { fail :clock_ran_backwards }
 
+  ticks = if @is_paused { 0 } else { i128(now) - @last_reading }
+
   // Two readings are less than 2^64 apart and the rate is below 2^63, so this fits.
-  parts = @parts + (i128(now) - @last_reading) * @settings.step.denominator
+  parts = @parts + ticks * @settings.step.denominator
   @backlog = Int.of(@backlog + parts / @settings.step.numerator) else fail :too_many_steps
   @parts = Int(parts % @settings.step.numerator)
   @last_reading = now

@@ -76,3 +76,44 @@ test "the backlog counts toward a reading that has too many steps" {
   expect pacer.advance(largest) fails :too_many_steps
   expect pacer.advance(largest - 1) == frame(1, Ratio(0))
 }
+
+test "a pause takes effect at its own reading, and the time in it doesn't count" {
+  var pacer = pacer_at(0, step: 10)
+  pacer.pause(25)
+  expect pacer.advance(500) == frame(2, Ratio(1, 2))
+  expect pacer.advance(900) == frame(0, Ratio(1, 2))
+  pacer.resume(1000)
+  expect pacer.advance(1005) == frame(1, Ratio(0))
+}
+
+test "pausing or resuming twice is the same as doing it once" {
+  var pacer = pacer_at(0, step: 10)
+  pacer.resume(3)
+  pacer.pause(7)
+  pacer.pause(50)
+  pacer.resume(100)
+  pacer.resume(104)
+  expect pacer.advance(105) == frame(1, Ratio(1, 5))
+}
+
+test "a pause between frames doesn't get around the limit" {
+  var pacer = pacer_at(0, step: 10, max_steps: 3, max_backlog: 1)
+  pacer.pause(30)
+  pacer.resume(40)
+  expect pacer.advance(70) == frame(3, Ratio(0), dropped: 2)
+}
+
+test "a pause or a resume that's refused doesn't happen" {
+  var pacer = pacer_at(10, step: 10)
+  expect pacer.pause(9) fails :clock_ran_backwards
+  expect not pacer.is_paused
+  pacer.pause(20)
+  expect pacer.resume(19) fails :clock_ran_backwards
+  expect pacer.is_paused
+}
+
+test "a pause may be of any length" {
+  var pacer = pacer_at(smallest, step: 1)
+  pacer.pause(smallest)
+  expect pacer.advance(largest) == frame(0, Ratio(0))
+}
