@@ -9,6 +9,8 @@
   an answer, and can't take a frame past its catch-up limit.
 - **Can a paused pacer issue steps?** Yes, those that came due before the pause. Otherwise the total
   would depend on whether the clock was read just before pausing.
+- **Which speeds are there?** Any fraction from zero up. Zero holds time still, as a pause does.
+  There are no negative speeds, since a step can't be taken back.
 
 ## Rules that must always hold
 1. No time is lost or invented. Unpaused time, scaled by the speed then in force, equals the steps

@@ -1,7 +1,7 @@
 // Turns irregular clock readings into whole simulation steps and a fraction of the next.
 //
 // Nothing is ever rounded. The pacer cuts a step into so many equal parts that each tick of the
-// clock is worth a whole number of them, and counts the parts.
+// clock is worth a whole number of them, and counts the parts. A new speed may need a finer cut.
 
 pub module
 
@@ -34,13 +34,14 @@ pub data Frame {
 }
 
 // A call that fails with one of these has changed nothing.
-pub type Refusal = clock_ran_backwards | too_many_steps
+pub type Refusal = clock_ran_backwards | too_many_steps | unrepresentable_speed
 
 pub Refusal is Shown {
   fn text(self) -> Text {
     match self {
       :clock_ran_backwards => "the clock reads less than it did before"
       :too_many_steps => "more steps are due than an Int can count"
+      :unrepresentable_speed => "time can't be counted exactly at that speed"
     }
   }
 }
@@ -49,19 +50,40 @@ pub type Pacer {
   pub readonly settings: Settings,
   pub readonly last_reading: Int,
   pub readonly is_paused: Bool,
+  pub readonly speed: Ratio,
   // The whole steps that are due and haven't been issued.
   pub readonly backlog: Count,
+  // A step has `settings.step.numerator * scale` parts.
+  scale: Positive,
+  // How many parts an unpaused tick is worth at the current speed.
+  rate: Count,
   // How many parts of the next step have elapsed.
   parts: Count,
-} where parts < settings.step.numerator
+}
+  claim @parts < @settings.step.numerator * @scale
+  claim @rate * @speed.denominator == @settings.step.denominator * @scale * @speed.numerator
+  claim @scale <= finest_scale(@settings.step)
 
-// Starts counting from the reading `now`.
+// A step's parts have to fit in an Int. So does the rate at normal speed, whatever the speed is
+// now, so that there's always a way back to it.
+fn finest_scale(step: Ratio) -> Int { Int.max_value() / max(step.numerator, step.denominator) }
+
+// Starts counting from the reading `now`, unpaused and at normal speed.
 pub fn Pacer.new(now: Int, settings: Settings) -> Pacer {
-  Pacer { settings, last_reading: now, is_paused: false, backlog: 0, parts: 0 }
+  Pacer {
+    settings,
+    last_reading: now,
+    is_paused: false,
+    speed: Ratio(1),
+    backlog: 0,
+    scale: 1,
+    rate: settings.step.denominator,
+    parts: 0,
+  }
 }
 
 // How much of the next step had elapsed at the last reading.
-pub fn Pacer.fraction(self) -> Ratio { Ratio(@parts, @settings.step.numerator) }
+pub fn Pacer.fraction(self) -> Ratio { Ratio(@parts, @parts_per_step()) }
 
 // Takes a reading, and issues the steps that are due, up to the limit.
 pub fn Pacer.advance(edit self, now: Int) -> Frame fails Refusal {
@@ -98,6 +120,37 @@ pub fn Pacer.resume(edit self, now: Int) fails Refusal {
   @is_paused = false
 }
 
+// Counts each tick after `now` as `speed` ticks. A paused pacer stays paused, and resumes at this
+// speed.
+pub fn Pacer.set_speed(edit self, now: Int, speed: Ratio) fails Refusal {
+  claim if succeeds { @speed == speed } else { identical(self, old self) }
+
+  // Either call may be refused, so they work on a copy.
+  var next = self
+  next.accrue(now)
+  next.rescale(speed)
+  self = next
+}
+
+fn Pacer.parts_per_step(self) -> Positive { @settings.step.numerator * @scale }
+
+// Changes to the coarsest scale that suits both the time that's held and the new speed.
+fn Pacer.rescale(edit self, speed: Ratio) fails Refusal {
+  // Reducing first forgets the denominators of earlier speeds, unless they've left a remainder.
+  held = Ratio(@parts, @scale)
+
+  // The new scale is the least common multiple of the two denominators.
+  factors = Ratio(held.denominator, speed.denominator)
+  scale = held.denominator.checked_mul(factors.denominator) else fail :unrepresentable_speed
+  if scale > finest_scale(@settings.step) { fail :unrepresentable_speed }
+
+  rate = (@settings.step.denominator * factors.numerator).checked_mul(speed.numerator)
+    else fail :unrepresentable_speed
+  prove held.numerator < @settings.step.numerator * held.denominator
+  prove held.numerator * factors.denominator < @settings.step.numerator * scale
+  self = Pacer { ..self, speed, scale, rate, parts: held.numerator * factors.denominator }
+}
+
 // Adds the time since the last reading to the time that's held.
 fn Pacer.accrue(edit self, now: Int) fails Refusal {
   if now < @last_reading { fail :clock_ran_backwards }
@@ -105,8 +158,8 @@ fn Pacer.accrue(edit self, now: Int) fails Refusal {
   ticks = if @is_paused { 0 } else { i128(now) - @last_reading }
 
   // Two readings are less than 2^64 apart and the rate is below 2^63, so this fits.
-  parts = @parts + ticks * @settings.step.denominator
-  @backlog = Int.of(@backlog + parts / @settings.step.numerator) else fail :too_many_steps
-  @parts = Int(parts % @settings.step.numerator)
+  parts = @parts + ticks * @rate
+  @backlog = Int.of(@backlog + parts / @parts_per_step()) else fail :too_many_steps
+  @parts = Int(parts % @parts_per_step())
   @last_reading = now
 }

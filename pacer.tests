@@ -117,3 +117,68 @@ test "a pause may be of any length" {
   pacer.pause(smallest)
   expect pacer.advance(largest) == frame(0, Ratio(0))
 }
+
+test "a speed applies from its own reading" {
+  var pacer = pacer_at(0, step: 10)
+  pacer.set_speed(15, Ratio(1, 3))
+  expect pacer.advance(16) == frame(1, Ratio(8, 15))
+  pacer.set_speed(17, Ratio(5, 2))
+  expect pacer.advance(20) == frame(1, Ratio(19, 60))
+}
+
+test "a speed that's set during a pause waits for the resume" {
+  var pacer = pacer_at(0, step: 10)
+  pacer.pause(5)
+  pacer.set_speed(20, Ratio(2))
+  expect pacer.advance(30) == frame(0, Ratio(1, 2))
+  pacer.resume(40)
+  expect pacer.advance(45) == frame(1, Ratio(1, 2))
+}
+
+test "a speed of zero holds time still" {
+  var pacer = pacer_at(0, step: 10)
+  pacer.set_speed(5, Ratio(0))
+  expect pacer.advance(largest) == frame(0, Ratio(1, 2))
+}
+
+test "a speed that's too fine for the time that's held is refused, along with its reading" {
+  var pacer = pacer_at(0, step: 1)
+  pacer.set_speed(0, Ratio(1, 1 << 32))
+  before = pacer
+  odd_speed = Ratio(1, (1 << 32) + 1)
+  expect pacer.set_speed(1, odd_speed) fails :unrepresentable_speed
+  expect pacer == before
+
+  // At this reading, the first speed has left no remainder.
+  pacer.set_speed(1 << 32, odd_speed)
+  expect pacer.advance((1 << 32) + 1) == frame(1, odd_speed)
+}
+
+test "the finest and the fastest speeds are just those that fit" {
+  var pacer = pacer_at(0, step: 10)
+  pacer.set_speed(0, Ratio(1, largest / 10))
+  expect pacer.set_speed(0, Ratio(1, largest / 10 + 1)) fails :unrepresentable_speed
+
+  pacer = Pacer(0, Settings { step: Ratio(10, 3), max_steps: 1 })
+  pacer.set_speed(0, Ratio(largest / 3))
+  expect pacer.set_speed(0, Ratio(largest / 3 + 1)) fails :unrepresentable_speed
+}
+
+test "a speed that would leave no way back to normal speed is refused" {
+  var pacer = Pacer(0, Settings { step: Ratio(1, 4), max_steps: 1 })
+  expect pacer.set_speed(0, Ratio(1, largest)) fails :unrepresentable_speed
+}
+
+test "the longest wait at the highest speed is refused without overflowing" {
+  var pacer = pacer_at(smallest, step: 1)
+  pacer.set_speed(smallest, Ratio(largest))
+  expect pacer.advance(largest) fails :too_many_steps
+}
+
+test "a slider in thousandths is never refused, on a nanosecond clock" (moves: List<(u32, u16)>) {
+  var pacer = Pacer(0, Settings { step: Ratio(1_000_000_000, 60), max_steps: 5 })
+  for (wait, thousandths) in moves {
+    pacer.set_speed(pacer.last_reading + wait, Ratio(thousandths, 1000))
+    expect 1000 % pacer.scale == 0
+  }
+}
