@@ -132,6 +132,14 @@ pub fn Pacer.set_speed(edit self, now: Int, speed: Ratio) fails Refusal {
   self = next
 }
 
+// Carries on from a clock that has been reset or replaced, as if `now` were the same moment as the
+// last reading. This is the way on from `clock_ran_backwards` when the clock won't catch up.
+pub fn Pacer.reset_clock(edit self, now: Int) {
+  claim identical(self, Pacer { ..old self, last_reading: now })
+
+  @last_reading = now
+}
+
 fn Pacer.parts_per_step(self) -> Positive { @settings.step.numerator * @scale }
 
 // Changes to the coarsest scale that suits both the time that's held and the new speed.

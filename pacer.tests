@@ -182,3 +182,11 @@ test "a slider in thousandths is never refused, on a nanosecond clock" (moves: L
     expect 1000 % pacer.scale == 0
   }
 }
+
+test "a clock that was reset carries on with the time that was held" {
+  var pacer = pacer_at(1000, step: 10, max_steps: 1, max_backlog: 5)
+  expect pacer.advance(1025) == frame(1, Ratio(1, 2))
+  expect pacer.advance(3) fails :clock_ran_backwards
+  pacer.reset_clock(3)
+  expect pacer.advance(4) == frame(1, Ratio(3, 5))
+}
