@@ -1,0 +1,153 @@
+// Compares the pacer with a plain model, which keeps time in ticks, as fractions of any size.
+import pacer { Count, Frame, Pacer, Positive, Ratio, Refusal, Settings }
+import ./fractions { Fraction, fraction, lcm, nat }
+
+type Model {
+  step: Fraction,
+  max_steps: Int,
+  max_backlog: Int,
+  last_reading: Int,
+  is_paused: Bool = false,
+  speed: Fraction = fraction(1),
+  held: Fraction = fraction(0),
+}
+
+type Call = advance | pause | resume | set_speed(Ratio) | reset_clock
+type Answer = done | frame(Int, Int, Fraction) | refused(Refusal)
+
+fn exact(ratio: Ratio) -> Fraction { fraction(ratio.numerator, ratio.denominator) }
+
+fn Model.answer(edit self, now: Int, call: Call) -> Answer {
+  var held = @held
+  if call is not :reset_clock {
+    if now < @last_reading { return :refused(:clock_ran_backwards) }
+    if not @is_paused {
+      held = held.plus(fraction(i128(now) - @last_reading).times(@speed))
+    }
+  }
+
+  due = held.over(@step).floor() else return :refused(:too_many_steps)
+  if call is :set_speed(speed) and not can_represent(@step, held, exact(speed)) {
+    return :refused(:unrepresentable_speed)
+  }
+
+  @held = held
+  @last_reading = now
+  match call {
+    :advance => return @issue(due)
+    :pause => @is_paused = true
+    :resume => @is_paused = false
+    :set_speed(speed) => @speed = exact(speed)
+    :reset_clock => {}
+  }
+
+  :done
+}
+
+fn Model.issue(edit self, due: Int) -> Answer {
+  steps = min(due, @max_steps)
+  dropped = max(due - steps - @max_backlog, 0)
+  progress = @held.over(@step).minus(fraction(due))
+  @held = @held.minus(fraction(steps + dropped).times(@step))
+  :frame(steps, dropped, progress)
+}
+
+// The rule for speeds, as README.md gives it.
+fn can_represent(step: Fraction, held: Fraction, speed: Fraction) -> Bool {
+  above = Fraction { top: step.top, bottom: nat(1) }
+  below = Fraction { top: step.bottom, bottom: nat(1) }
+  common = Fraction { top: lcm(held.times(below).bottom, speed.bottom), bottom: nat(1) }
+  [above, below, below.times(speed)].all(n => n.times(common).floor() is not none)
+}
+
+fn make_call(edit subject: Pacer, now: Int, call: Call) -> Answer {
+  match call {
+    :advance => {
+      Frame { steps, dropped, fraction: progress } = subject.advance(now)
+      return :frame(steps, dropped, exact(progress))
+    }
+    :pause => subject.pause(now)
+    :resume => subject.resume(now)
+    :set_speed(speed) => subject.set_speed(now, speed)
+    :reset_clock => subject.reset_clock(now)
+  }
+
+  :done
+}
+
+fn compare(start: Int, settings: Settings, calls: [(Int, Call)]) {
+  var subject = Pacer(start, settings)
+  var model = Model {
+    step: exact(settings.step),
+    max_steps: settings.max_steps,
+    max_backlog: settings.max_backlog,
+    last_reading: start,
+  }
+
+  for (now, call) in calls {
+    before = subject
+    answer = make_call(edit subject, now, call) catch refusal { Answer.refused(refusal) }
+    expect answer == model.answer(now, call)
+    if answer is :refused(_) { expect subject == before }
+
+    expect fraction(subject.backlog).plus(exact(subject.fraction())).times(model.step) == model.held
+    expect subject.is_paused == model.is_paused and exact(subject.speed) == model.speed
+    expect subject.last_reading == model.last_reading
+  }
+}
+
+type Few = Int where 0 <= it <= 12
+type Several = Int where 1 <= it <= 12
+type Wait = Int where -3 <= it <= 60
+
+// Tests can't generate a Ratio, so an action comes with the two numbers that a speed needs.
+type Action = advance | pause | resume | set_speed | reset_clock
+
+table call_for(action: Action, speed: Ratio) -> Call {
+  :advance     | _ => :advance
+  :pause       | _ => :pause
+  :resume      | _ => :resume
+  :set_speed   | _ => :set_speed(speed)
+  :reset_clock | _ => :reset_clock
+}
+
+test "it agrees with the model in everyday use" (
+  step: (Several, Several),
+  max_steps: Several,
+  max_backlog: Few,
+  actions: List<(Wait, Action, Few, Several)>,
+) {
+  var now = 0, calls = List<(Int, Call)>()
+  for (wait, action, above, below) in actions {
+    now += wait
+    calls.push((now, call_for(action, Ratio(above, below))))
+  }
+
+  compare(0, Settings { step: Ratio(step.0, step.1), max_steps, max_backlog }, calls)
+}
+
+test "it agrees with the model on numbers of any size" (
+  start: Int,
+  step: (Positive, Positive),
+  max_steps: Positive,
+  max_backlog: Count,
+  actions: List<(Int, Action, Count, Positive)>,
+  is_in_order: Bool,
+) {
+  var calls =
+    actions.map(((now, action, above, below)) => { (now, call_for(action, Ratio(above, below))) })
+
+  // Most readings would run backwards if they were never sorted.
+  if is_in_order { calls.sort_by(((now, _)) => now) }
+  compare(start, Settings { step: Ratio(step.0, step.1), max_steps, max_backlog }, calls)
+}
+
+test "it agrees with the model as the remainders of many speeds pile up" {
+  var calls = List<(Int, Call)>()
+  for n in 1..=200 {
+    calls.push((n * 16_000_019, :set_speed(Ratio(1, n))))
+    calls.push((n * 16_000_019 + 7, :advance))
+  }
+
+  compare(0, Settings { step: each(Ratio(1), Ratio(1_000_000_000, 60)), max_steps: 5 }, calls)
+}
