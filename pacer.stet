@@ -7,7 +7,12 @@ pub module
 
 must not panic
 
+part proofs/accounting
+
+import ./exact { whole }
 import ./ratio
+
+pub type Exact = exact.Exact
 
 pub type Ratio = ratio.Ratio
 pub type Count = ratio.Count
@@ -70,6 +75,9 @@ fn finest_scale(step: Ratio) -> Int { Int.max_value() / max(step.numerator, step
 
 // Starts counting from the reading `now`, unpaused and at normal speed.
 pub fn Pacer.new(now: Int, settings: Settings) -> Pacer {
+  claim result.settings == settings and result.last_reading == now and not result.is_paused
+  claim result.speed.exact().equals(whole(1)) and result.held().equals(whole(0))
+
   Pacer {
     settings,
     last_reading: now,
@@ -83,11 +91,21 @@ pub fn Pacer.new(now: Int, settings: Settings) -> Pacer {
 }
 
 // How much of the next step had elapsed at the last reading.
-pub fn Pacer.fraction(self) -> Ratio { Ratio(@parts, @parts_per_step()) }
+pub fn Pacer.fraction(self) -> Ratio {
+  claim result.numerator < result.denominator
+  claim @held().equals(whole(@backlog).plus(result.exact()).times(@settings.step.exact()))
+
+  Ratio(@parts, @parts_per_step())
+}
 
 // Takes a reading, and issues the steps that are due, up to the limit.
 pub fn Pacer.advance(edit self, now: Int) -> Frame fails Refusal {
   claim if fails { identical(self, old self) }
+  claim if succeeds {
+    is_accounted_for(old self, self, now, result.steps + result.dropped)
+  }
+
+  claim if succeeds { result.fraction == @fraction() }
   claim if succeeds {
     result.steps <= @settings.max_steps and @backlog <= @settings.max_backlog
   }
@@ -98,15 +116,18 @@ pub fn Pacer.advance(edit self, now: Int) -> Frame fails Refusal {
 
   @accrue(now)
 
+  spec accrued = self
   steps = min(@backlog, @settings.max_steps)
   excess = @backlog - steps
   @backlog = min(excess, @settings.max_backlog)
+  proof releasing_adds_up(old self, accrued, self, now, accrued.backlog - @backlog)
   Frame { steps, dropped: excess - @backlog, fraction: @fraction() }
 }
 
 // Stops counting time from `now`. Steps that came due before then are still issued by `advance`.
 pub fn Pacer.pause(edit self, now: Int) fails Refusal {
   claim if succeeds { @is_paused } else { identical(self, old self) }
+  claim if succeeds { is_accounted_for(old self, self, now, released: 0) }
 
   @accrue(now)
   @is_paused = true
@@ -115,6 +136,7 @@ pub fn Pacer.pause(edit self, now: Int) fails Refusal {
 // Counts time again from `now`.
 pub fn Pacer.resume(edit self, now: Int) fails Refusal {
   claim if succeeds { not @is_paused } else { identical(self, old self) }
+  claim if succeeds { is_accounted_for(old self, self, now, released: 0) }
 
   @accrue(now)
   @is_paused = false
@@ -124,11 +146,14 @@ pub fn Pacer.resume(edit self, now: Int) fails Refusal {
 // speed.
 pub fn Pacer.set_speed(edit self, now: Int, speed: Ratio) fails Refusal {
   claim if succeeds { @speed == speed } else { identical(self, old self) }
+  claim if succeeds { is_accounted_for(old self, self, now, released: 0) }
 
   // Either call may be refused, so they work on a copy.
   var next = self
   next.accrue(now)
+  spec accrued = next
   next.rescale(speed)
+  proof rescaling_adds_up(self, accrued, next, now)
   self = next
 }
 
@@ -144,6 +169,8 @@ fn Pacer.parts_per_step(self) -> Positive { @settings.step.numerator * @scale }
 
 // Changes to the coarsest scale that suits both the time that's held and the new speed.
 fn Pacer.rescale(edit self, speed: Ratio) fails Refusal {
+  claim @held().equals((old self).held())
+
   // Reducing first forgets the denominators of earlier speeds, unless they've left a remainder.
   held = Ratio(@parts, @scale)
 
@@ -161,6 +188,10 @@ fn Pacer.rescale(edit self, speed: Ratio) fails Refusal {
 
 // Adds the time since the last reading to the time that's held.
 fn Pacer.accrue(edit self, now: Int) fails Refusal {
+  claim if succeeds { is_accounted_for(old self, self, now, released: 0) } by {
+    if succeeds { accruing_adds_up(old self, self, now) }
+  }
+
   if now < @last_reading { fail :clock_ran_backwards }
 
   ticks = if @is_paused { 0 } else { i128(now) - @last_reading }
@@ -170,4 +201,28 @@ fn Pacer.accrue(edit self, now: Int) fails Refusal {
   @backlog = Int.of(@backlog + parts / @parts_per_step()) else fail :too_many_steps
   @parts = Int(parts % @parts_per_step())
   @last_reading = now
+}
+
+// The claims are written in these terms, which are never compiled. Times are in ticks.
+
+// The time that's held, which is the backlog and the fraction.
+pub spec fn Pacer.held(self) -> Exact {
+  Exact {
+    top: @backlog * @settings.step.numerator * @scale + @parts,
+    bottom: @settings.step.denominator * @scale,
+  }
+}
+
+// The unpaused time from the last reading to `now`, scaled by the speed.
+pub spec fn Pacer.earned_by(self, now: Int) -> Exact {
+  whole(if @is_paused { 0 } else { now - @last_reading }).times(@speed.exact())
+}
+
+// Whether a call took the reading `now`, and all the time that was held or earned is either still
+// held or among the `released` steps, which were issued or dropped.
+pub spec fn is_accounted_for(before: Pacer, after: Pacer, now: Int, released: Int) -> Bool {
+  paid = whole(released).times(before.settings.step.exact())
+  after.last_reading == now
+    and after.settings == before.settings
+    and after.held().plus(paid).equals(before.held().plus(before.earned_by(now)))
 }

@@ -1,4 +1,5 @@
 // Exact fractions, for step lengths, speeds and progress through a step.
+import ./exact { Exact }
 
 pub type Count = Int where it >= 0
 pub type Positive = Int where it >= 1
@@ -24,3 +25,5 @@ pub fn Ratio.new(numerator: Count, denominator: Positive = 1) -> Ratio {
 // Returns an approximation, for drawing. If the denominator is over 2^53, a ratio that's just under
 // 1 may come out as 1.0.
 pub fn Ratio.to_float(self) -> F64 { F64(@numerator) / F64(@denominator) }
+
+pub spec fn Ratio.exact(self) -> Exact { Exact { top: @numerator, bottom: @denominator } }

@@ -1,0 +1,34 @@
+// Fractions with no limit on their size, in which the claims about time are written. None of this
+// is compiled.
+
+// It isn't reduced, so compare two of them with `equals`.
+pub spec data Exact { top: Int, bottom: Int }
+
+pub spec fn whole(n: Int) -> Exact { Exact { top: n, bottom: 1 } }
+
+pub spec fn Exact.plus(self, other: Exact) -> Exact {
+  Exact { top: @top * other.bottom + other.top * @bottom, bottom: @bottom * other.bottom }
+}
+
+pub spec fn Exact.times(self, other: Exact) -> Exact {
+  Exact { top: @top * other.top, bottom: @bottom * other.bottom }
+}
+
+// A denominator of zero would make everything equal, so it makes nothing equal.
+pub spec fn Exact.equals(self, other: Exact) -> Bool {
+  @bottom > 0 and other.bottom > 0 and @top * other.bottom == other.top * @bottom
+}
+
+pub proof fn transitive(a: Exact, b: Exact, c: Exact) {
+  require a.equals(b), b.equals(c)
+  claim a.equals(c)
+
+  prove a.top * b.bottom * c.bottom == b.top * a.bottom * c.bottom
+  prove b.top * c.bottom * a.bottom == c.top * b.bottom * a.bottom
+  prove (a.top * c.bottom - c.top * a.bottom) * b.bottom == 0
+}
+
+pub proof fn add_to_both(a: Exact, b: Exact, extra: Exact) {
+  require a.equals(b), extra.bottom > 0
+  claim a.plus(extra).equals(b.plus(extra))
+}

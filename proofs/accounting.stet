@@ -1,0 +1,55 @@
+// Why each kind of change to a pacer keeps its time accounted for.
+part of pacer
+
+spec fn Pacer.parts_held(self) -> Int { @backlog * @settings.step.numerator * @scale + @parts }
+
+proof fn accruing_adds_up(before: Pacer, after: Pacer, now: Int) {
+  spec ticks = if before.is_paused { 0 } else { now - before.last_reading }
+
+  require after.settings == before.settings, after.scale == before.scale, after.last_reading == now
+  require after.parts_held() == before.parts_held() + ticks * before.rate
+
+  claim is_accounted_for(before, after, now, released: 0)
+
+  spec total = before.held().plus(before.earned_by(now))
+  prove total.top == after.held().top * before.speed.denominator
+  prove after.held().equals(total)
+  paying_nothing(after.held(), before.settings.step.exact())
+  exact.transitive(
+    after.held().plus(whole(0).times(before.settings.step.exact())),
+    after.held(),
+    total,
+  )
+}
+
+proof fn releasing_adds_up(before: Pacer, accrued: Pacer, after: Pacer, now: Int, released: Int) {
+  require is_accounted_for(before, accrued, now, released: 0)
+  require identical(after, Pacer { ..accrued, backlog: after.backlog })
+  require released == accrued.backlog - after.backlog
+  claim is_accounted_for(before, after, now, released)
+
+  spec step = before.settings.step.exact()
+  spec left = after.held().plus(whole(released).times(step))
+  spec middle = accrued.held().plus(whole(0).times(step))
+  prove left == middle
+}
+
+proof fn rescaling_adds_up(before: Pacer, accrued: Pacer, after: Pacer, now: Int) {
+  require is_accounted_for(before, accrued, now, released: 0)
+  require after.held().equals(accrued.held())
+  require after.settings == accrued.settings, after.last_reading == now
+  claim is_accounted_for(before, after, now, released: 0)
+
+  spec nothing = whole(0).times(before.settings.step.exact())
+  exact.add_to_both(after.held(), accrued.held(), nothing)
+  exact.transitive(
+    after.held().plus(nothing),
+    accrued.held().plus(nothing),
+    before.held().plus(before.earned_by(now)),
+  )
+}
+
+proof fn paying_nothing(time: Exact, step: Exact) {
+  require time.bottom > 0, step.bottom > 0
+  claim time.plus(whole(0).times(step)).equals(time)
+}
