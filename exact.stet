@@ -19,6 +19,10 @@ pub spec fn Exact.equals(self, other: Exact) -> Bool {
   @bottom > 0 and other.bottom > 0 and @top * other.bottom == other.top * @bottom
 }
 
+pub spec fn Exact.is_less_than(self, other: Exact) -> Bool {
+  @bottom > 0 and other.bottom > 0 and @top * other.bottom < other.top * @bottom
+}
+
 pub proof fn transitive(a: Exact, b: Exact, c: Exact) {
   require a.equals(b), b.equals(c)
   claim a.equals(c)

@@ -100,7 +100,9 @@ pub fn Pacer.fraction(self) -> Ratio {
 
 // Takes a reading, and issues the steps that are due, up to the limit.
 pub fn Pacer.advance(edit self, now: Int) -> Frame fails Refusal {
+  claim succeeds == (old self).can_read(now)
   claim if fails { identical(self, old self) }
+  claim @speed == old @speed and @is_paused == old @is_paused
   claim if succeeds {
     is_accounted_for(old self, self, now, result.steps + result.dropped)
   }
@@ -126,7 +128,8 @@ pub fn Pacer.advance(edit self, now: Int) -> Frame fails Refusal {
 
 // Stops counting time from `now`. Steps that came due before then are still issued by `advance`.
 pub fn Pacer.pause(edit self, now: Int) fails Refusal {
-  claim if succeeds { @is_paused } else { identical(self, old self) }
+  claim succeeds == (old self).can_read(now)
+  claim if succeeds { @is_paused and @speed == old @speed } else { identical(self, old self) }
   claim if succeeds { is_accounted_for(old self, self, now, released: 0) }
 
   @accrue(now)
@@ -135,7 +138,8 @@ pub fn Pacer.pause(edit self, now: Int) fails Refusal {
 
 // Counts time again from `now`.
 pub fn Pacer.resume(edit self, now: Int) fails Refusal {
-  claim if succeeds { not @is_paused } else { identical(self, old self) }
+  claim succeeds == (old self).can_read(now)
+  claim if succeeds { not @is_paused and @speed == old @speed } else { identical(self, old self) }
   claim if succeeds { is_accounted_for(old self, self, now, released: 0) }
 
   @accrue(now)
@@ -145,7 +149,9 @@ pub fn Pacer.resume(edit self, now: Int) fails Refusal {
 // Counts each tick after `now` as `speed` ticks. A paused pacer stays paused, and resumes at this
 // speed.
 pub fn Pacer.set_speed(edit self, now: Int, speed: Ratio) fails Refusal {
-  claim if succeeds { @speed == speed } else { identical(self, old self) }
+  claim if succeeds { (old self).can_read(now) } else { identical(self, old self) }
+  claim if (old self).can_read(now) and speed.exact() == whole(1) { succeeds }
+  claim if succeeds { @speed == speed and @is_paused == old @is_paused }
   claim if succeeds { is_accounted_for(old self, self, now, released: 0) }
 
   // Either call may be refused, so they work on a copy.
@@ -170,6 +176,7 @@ fn Pacer.parts_per_step(self) -> Positive { @settings.step.numerator * @scale }
 // Changes to the coarsest scale that suits both the time that's held and the new speed.
 fn Pacer.rescale(edit self, speed: Ratio) fails Refusal {
   claim @held().equals((old self).held())
+  claim if speed.exact() == whole(1) { succeeds }
 
   // Reducing first forgets the denominators of earlier speeds, unless they've left a remainder.
   held = Ratio(@parts, @scale)
@@ -188,6 +195,7 @@ fn Pacer.rescale(edit self, speed: Ratio) fails Refusal {
 
 // Adds the time since the last reading to the time that's held.
 fn Pacer.accrue(edit self, now: Int) fails Refusal {
+  claim succeeds == (old self).can_read(now)
   claim if succeeds { is_accounted_for(old self, self, now, released: 0) } by {
     if succeeds { accruing_adds_up(old self, self, now) }
   }
@@ -195,6 +203,8 @@ fn Pacer.accrue(edit self, now: Int) fails Refusal {
   if now < @last_reading { fail :clock_ran_backwards }
 
   ticks = if @is_paused { 0 } else { i128(now) - @last_reading }
+
+  proof readable_in_parts(self, now)
 
   // Two readings are less than 2^64 apart and the rate is below 2^63, so this fits.
   parts = @parts + ticks * @rate
@@ -216,6 +226,12 @@ pub spec fn Pacer.held(self) -> Exact {
 // The unpaused time from the last reading to `now`, scaled by the speed.
 pub spec fn Pacer.earned_by(self, now: Int) -> Exact {
   whole(if @is_paused { 0 } else { now - @last_reading }).times(@speed.exact())
+}
+
+// Whether a reading isn't earlier than the last, and leaves fewer than 2^63 steps due.
+pub spec fn Pacer.can_read(self, now: Int) -> Bool {
+  too_long = whole(1 << 63).times(@settings.step.exact())
+  now >= @last_reading and @held().plus(@earned_by(now)).is_less_than(too_long)
 }
 
 // Whether a call took the reading `now`, and all the time that was held or earned is either still

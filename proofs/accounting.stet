@@ -53,3 +53,26 @@ proof fn paying_nothing(time: Exact, step: Exact) {
   require time.bottom > 0, step.bottom > 0
   claim time.plus(whole(0).times(step)).equals(time)
 }
+
+proof fn readable_in_parts(start: Pacer, now: Int) {
+  spec step = start.settings.step
+  spec ticks = if start.is_paused { 0 } else { now - start.last_reading }
+  spec parts = start.parts_held() + ticks * start.rate
+
+  require now >= start.last_reading
+
+  claim start.can_read(now) == (parts < (1 << 63) * step.numerator * start.scale)
+
+  spec total = start.held().plus(start.earned_by(now))
+  prove total.top == parts * start.speed.denominator
+  scaling_keeps_order(
+    parts,
+    (1 << 63) * step.numerator * start.scale,
+    start.speed.denominator * step.denominator,
+  )
+}
+
+proof fn scaling_keeps_order(a: Int, b: Int, factor: Int) {
+  require factor > 0
+  claim (a < b) == (a * factor < b * factor)
+}
