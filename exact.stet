@@ -36,3 +36,7 @@ pub proof fn add_to_both(a: Exact, b: Exact, extra: Exact) {
   require a.equals(b), extra.bottom > 0
   claim a.plus(extra).equals(b.plus(extra))
 }
+
+pub proof fn swap_terms(a: Exact, b: Exact, c: Exact) {
+  claim a.plus(b).plus(c) == a.plus(c).plus(b)
+}
