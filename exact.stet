@@ -40,3 +40,21 @@ pub proof fn add_to_both(a: Exact, b: Exact, extra: Exact) {
 pub proof fn swap_terms(a: Exact, b: Exact, c: Exact) {
   claim a.plus(b).plus(c) == a.plus(c).plus(b)
 }
+
+pub proof fn cancel(a: Exact, b: Exact, factor: Exact) {
+  require a.bottom > 0, b.bottom > 0, factor.top > 0, factor.bottom > 0
+  require a.times(factor).equals(b.times(factor))
+  claim a.equals(b)
+
+  prove (a.top * b.bottom - b.top * a.bottom) * (factor.top * factor.bottom) == 0
+}
+
+pub proof fn one_whole_part(m: Int, a: Exact, n: Int, b: Exact) {
+  require 0 <= a.top < a.bottom, 0 <= b.top < b.bottom, whole(m).plus(a).equals(whole(n).plus(b))
+  claim m == n and a.equals(b)
+
+  spec common = a.bottom * b.bottom
+  prove 0 <= a.top * b.bottom < common
+  prove 0 <= b.top * a.bottom < common
+  prove (m - n) * common == b.top * a.bottom - a.top * b.bottom
+}

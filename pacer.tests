@@ -190,3 +190,33 @@ test "a clock that was reset carries on with the time that was held" {
   pacer.reset_clock(3)
   expect pacer.advance(4) == frame(1, Ratio(3, 5))
 }
+
+// Each stretch is a wait, a speed for after it, and whether to pause then.
+type Stretch { ticks: u8, speed: (u8, u8), pauses: Bool }
+
+// The speeds have enough different denominators for some to be refused.
+test "reading at every tick or only at the end gives the same steps and refusals" (
+  stretches: List<Stretch>,
+  step: (u8, u8),
+) {
+  settings = Settings { step: Ratio(Int(step.0) + 1, Int(step.1) + 1), max_steps: largest }
+  var often = Pacer(0, settings), seldom = Pacer(0, settings), now = 0, total = 0
+  for stretch in stretches {
+    for _ in 0..stretch.ticks {
+      now += 1
+      total += often.advance(now).steps
+    }
+
+    expect end_stretch(edit often, now, stretch) == end_stretch(edit seldom, now, stretch)
+  }
+
+  expect seldom.advance(now) == frame(total, often.fraction())
+}
+
+// Returns whether the speed was accepted.
+fn end_stretch(edit pacer: Pacer, now: Int, stretch: Stretch) -> Bool {
+  if stretch.pauses { pacer.pause(now) } else { pacer.resume(now) }
+  speed = Ratio(stretch.speed.0, Int(stretch.speed.1) + 1)
+  pacer.set_speed(now, speed) catch :unrepresentable_speed { return false }
+  true
+}

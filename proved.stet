@@ -47,6 +47,53 @@ pub fn all_time_is_accounted_for(
   proof_only(accounted(subject, released).equals(scaled_time))
 }
 
+pub type Entry = extra_reading(Int) | shared(Event)
+
+// Two pacers get the same calls, but one is also read in between. If they end on the same reading,
+// they have the same fraction, and the same total of steps issued, dropped and waiting. Until the
+// limit bites, an `advance` leaves none dropped or waiting.
+pub fn extra_readings_change_nothing(
+  start: Int,
+  settings: Settings,
+  entries: [Entry],
+) -> ProofOnly<Bool> {
+  // A reset forgets the time since the last reading, so there an extra one does matter.
+  require every entry in entries { not (entry is :shared(event) and event.call is :reset_clock) }
+  claim if succeeds { result }
+
+  var often = Pacer(start, settings), seldom = Pacer(start, settings)
+  spec var often_total = 0, seldom_total = 0
+  proof start_level(often, 0, seldom, 0)
+  for entry in entries {
+    invariant keeps_pace(often, often_total, seldom, seldom_total)
+
+    event = match entry {
+      :extra_reading(now) => Event { now, call: :advance }
+      :shared(event) => event
+    }
+
+    spec often_before = often
+    often_steps = make_call(edit often, event)
+    proof run_ahead(often_before, often, often_total, often_steps, seldom, seldom_total)
+    spec often_total += often_steps
+    if entry is :extra_reading(_) { continue }
+
+    spec seldom_before = seldom
+    seldom_steps = make_call(edit seldom, event)
+    proof catch_up(often, often_total, seldom_before, seldom, seldom_total, seldom_steps)
+    spec seldom_total += seldom_steps
+  }
+
+  spec same_steps = often_total + often.backlog == seldom_total + seldom.backlog
+  spec same_fraction = often.fraction().exact().equals(seldom.fraction().exact())
+  spec is_level = often.last_reading == seldom.last_reading
+  proof if is_level {
+    same_time_same_steps(often, often_total, seldom, seldom_total)
+  }
+
+  proof_only(if is_level { same_steps and same_fraction } else { true })
+}
+
 // Returns how many steps were issued or dropped.
 fn make_call(edit subject: Pacer, event: Event) -> Int {
   claim if fails { identical(subject, old subject) }
