@@ -1,5 +1,9 @@
 // Laws about whole sessions. Each is a function that makes the real calls, and it's only here to be
 // proved. The package's users can't import it.
+
+// A law says nothing about a session that panics.
+must not panic
+
 import ./exact { Exact, whole }
 import ./pacer { Pacer, Ratio, Settings, is_accounted_for }
 
