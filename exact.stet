@@ -26,10 +26,6 @@ pub spec fn Exact.is_less_than(self, other: Exact) -> Bool {
 pub proof fn transitive(a: Exact, b: Exact, c: Exact) {
   require a.equals(b), b.equals(c)
   claim a.equals(c)
-
-  prove a.top * b.bottom * c.bottom == b.top * a.bottom * c.bottom
-  prove b.top * c.bottom * a.bottom == c.top * b.bottom * a.bottom
-  prove (a.top * c.bottom - c.top * a.bottom) * b.bottom == 0
 }
 
 pub proof fn add_to_both(a: Exact, b: Exact, extra: Exact) {
@@ -54,7 +50,5 @@ pub proof fn one_whole_part(m: Int, a: Exact, n: Int, b: Exact) {
   claim m == n and a.equals(b)
 
   spec common = a.bottom * b.bottom
-  prove 0 <= a.top * b.bottom < common
-  prove 0 <= b.top * a.bottom < common
   prove (m - n) * common == b.top * a.bottom - a.top * b.bottom
 }

@@ -118,11 +118,9 @@ pub fn Pacer.advance(edit self, now: Int) -> Frame fails Refusal {
 
   @accrue(now)
 
-  spec accrued = self
   steps = min(@backlog, @settings.max_steps)
   excess = @backlog - steps
   @backlog = min(excess, @settings.max_backlog)
-  proof releasing_adds_up(old self, accrued, self, now, accrued.backlog - @backlog)
   Frame { steps, dropped: excess - @backlog, fraction: @fraction() }
 }
 

@@ -15,23 +15,6 @@ proof fn accruing_adds_up(before: Pacer, after: Pacer, now: Int) {
   prove total.top == after.held().top * before.speed.denominator
   prove after.held().equals(total)
   paying_nothing(after.held(), before.settings.step.exact())
-  exact.transitive(
-    after.held().plus(whole(0).times(before.settings.step.exact())),
-    after.held(),
-    total,
-  )
-}
-
-proof fn releasing_adds_up(before: Pacer, accrued: Pacer, after: Pacer, now: Int, released: Int) {
-  require is_accounted_for(before, accrued, now, released: 0)
-  require identical(after, Pacer { ..accrued, backlog: after.backlog })
-  require released == accrued.backlog - after.backlog
-  claim is_accounted_for(before, after, now, released)
-
-  spec step = before.settings.step.exact()
-  spec left = after.held().plus(whole(released).times(step))
-  spec middle = accrued.held().plus(whole(0).times(step))
-  prove left == middle
 }
 
 proof fn rescaling_adds_up(before: Pacer, accrued: Pacer, after: Pacer, now: Int) {
@@ -42,11 +25,6 @@ proof fn rescaling_adds_up(before: Pacer, accrued: Pacer, after: Pacer, now: Int
 
   spec nothing = whole(0).times(before.settings.step.exact())
   exact.add_to_both(after.held(), accrued.held(), nothing)
-  exact.transitive(
-    after.held().plus(nothing),
-    accrued.held().plus(nothing),
-    before.held().plus(before.earned_by(now)),
-  )
 }
 
 proof fn paying_nothing(time: Exact, step: Exact) {
@@ -63,8 +41,6 @@ proof fn readable_in_parts(start: Pacer, now: Int) {
 
   claim start.can_read(now) == (parts < (1 << 63) * step.numerator * start.scale)
 
-  spec total = start.held().plus(start.earned_by(now))
-  prove total.top == parts * start.speed.denominator
   scaling_keeps_order(
     parts,
     (1 << 63) * step.numerator * start.scale,

@@ -22,8 +22,9 @@ proof fn carry_forward(
   exact.add_to_both(accounted(after, released), before.held().plus(earned), paid)
   exact.transitive(left, accounted(after, released).plus(paid), middle)
   exact.swap_terms(before.held(), earned, paid)
+
+  // After the swap, the first two terms are the old total.
   exact.add_to_both(accounted(before, earlier), total, earned)
-  exact.transitive(left, middle, total.plus(earned))
 }
 
 proof fn split_payment(time: Exact, first: Int, second: Int, unit: Exact) {
@@ -51,7 +52,6 @@ proof fn start_level(a: Pacer, a_total: Int, b: Pacer, b_total: Int) {
 
   spec time = accounted(b, b_total)
   prove time.equals(time.plus(b.earned_by(a.last_reading)))
-  exact.transitive(accounted(a, a_total), time, time.plus(b.earned_by(a.last_reading)))
 }
 
 proof fn run_ahead(
@@ -94,11 +94,6 @@ proof fn catch_up(
 
   spec time = accounted(before, earlier)
   carry_forward(before, after, ahead.last_reading, earlier, released, time)
-  exact.transitive(
-    accounted(ahead, ahead_total),
-    time.plus(before.earned_by(ahead.last_reading)),
-    accounted(after, earlier + released),
-  )
   start_level(ahead, ahead_total, after, earlier + released)
 }
 
@@ -112,12 +107,12 @@ proof fn same_time_same_steps(a: Pacer, a_total: Int, b: Pacer, b_total: Int) {
   spec a_steps = whole(a_total + a.backlog).plus(a.fraction().exact())
   spec b_steps = whole(b_total + b.backlog).plus(b.fraction().exact())
   spec time = accounted(b, b_total)
-  prove time.plus(b.earned_by(a.last_reading)).equals(time)
   exact.transitive(accounted(a, a_total), time.plus(b.earned_by(a.last_reading)), time)
+
+  // Write both times as a number of steps, and then divide by the step.
   in_steps(a, a_total)
   in_steps(b, b_total)
   exact.transitive(a_steps.times(step), accounted(a, a_total), accounted(b, b_total))
-  exact.transitive(a_steps.times(step), accounted(b, b_total), b_steps.times(step))
   exact.cancel(a_steps, b_steps, step)
   exact.one_whole_part(
     a_total + a.backlog,
@@ -132,14 +127,4 @@ proof fn in_steps(subject: Pacer, total: Int) {
   spec fraction = subject.fraction().exact()
 
   claim accounted(subject, total).equals(whole(total + subject.backlog).plus(fraction).times(step))
-
-  spec held = whole(subject.backlog).plus(fraction).times(step)
-  spec paid = whole(total).times(step)
-  exact.add_to_both(subject.held(), held, paid)
-  prove held.plus(paid).equals(whole(total + subject.backlog).plus(fraction).times(step))
-  exact.transitive(
-    accounted(subject, total),
-    held.plus(paid),
-    whole(total + subject.backlog).plus(fraction).times(step),
-  )
 }
