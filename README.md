@@ -44,9 +44,10 @@ the way between your last two states. [demo/main.stet](demo/main.stet) does that
 Only `advance` issues or drops steps. The other calls hold the time up to their reading, so steps that
 came due before a pause are still issued during it.
 
-`Ratio(numerator, denominator = 1)` is an exact fraction in lowest terms. It takes a `Count` (0 or
-more) and a `Positive` (1 or more). A number outside its type's range is a mistake that panics, as is a
-step of zero, so check numbers from outside with `Count.of(n)` or `Positive.of(n)`.
+`Ratio(numerator, denominator = 1)` is an exact fraction in lowest terms, and you can read both
+fields. It takes a `Count` (0 or more) and a `Positive` (1 or more). A number outside its type's range
+is a mistake that panics, as is a step of zero, so check numbers from outside with `Count.of(n)` or
+`Positive.of(n)`.
 
 ## Settings
 | Field | Meaning |

@@ -12,8 +12,7 @@ part proofs/accounting
 import ./exact { whole }
 import ./ratio
 
-pub type Exact = exact.Exact
-
+pub type Exact = exact.Exact  // Only claims use this one.
 pub type Ratio = ratio.Ratio
 pub type Count = ratio.Count
 pub type Positive = ratio.Positive
