@@ -1,0 +1,49 @@
+// What README.md shows and promises, from where a user stands.
+import pacer { Count, Frame, Pacer, Positive, Ratio, Refusal, Settings }
+import sim
+import tasks
+
+test "the example gives the answers in its comments" {
+  var pace = Pacer(0, Settings { step: Ratio(1000, 60), max_steps: 5 })
+  expect pace.advance(40) == Frame { steps: 2, dropped: 0, fraction: Ratio(2, 5) }
+
+  pace.set_speed(40, Ratio(1, 4))
+  pace.pause(90)
+  pace.resume(5000)
+  expect pace.advance(5010) == Frame { steps: 1, dropped: 0, fraction: Ratio(3, 10) }
+  expect pace.advance(6010) == Frame { steps: 5, dropped: 10, fraction: Ratio(3, 10) }
+}
+
+expect "{Refusal.clock_ran_backwards}" == "the clock reads less than it did before"
+expect "{Refusal.too_many_steps}" == "more steps are due than an Int can count"
+expect "{Refusal.unrepresentable_speed}" == "time can't be counted exactly at that speed"
+
+// Builds settings from numbers that nothing has checked.
+fn panics_on(above: Int = 1, below: Int = 1, max_steps: Int = 1, max_backlog: Int = 0) -> Bool {
+  sim.allow_panics(1)
+  _ = tasks.isolated(() => Settings {
+    step: Ratio(above, below),
+    max_steps,
+    max_backlog,
+  }) catch stop {
+    return stop.reason is :panic
+  }
+
+  false
+}
+
+test "a step of zero is rejected, but the shortest one isn't" {
+  expect panics_on(above: 0)
+  expect not panics_on(above: 1, below: Int.max_value())
+}
+
+test "a number outside its type's range is rejected" {
+  expect not panics_on(above: 1, below: 1, max_steps: 1, max_backlog: 0)
+  expect panics_on(above: -1)
+  expect panics_on(below: each(0, -1))
+  expect panics_on(max_steps: 0)
+  expect panics_on(max_backlog: -1)
+}
+
+expect Count.of(0) == 0 and Count.of(-1) is none
+expect Positive.of(1) == 1 and Positive.of(0) is none
