@@ -84,14 +84,16 @@ For every setting, reading and speed:
 - A frame has at most `max_steps`, and leaves at most `max_backlog`. No step is put off unless the
   frame is full, and none is dropped unless the backlog is full too.
 - The fraction is at least 0 and less than 1.
+- A `Ratio` has the value that you gave it, in lowest terms, and two are `==` exactly when their
+  values are equal.
 - A refused call changes nothing. `advance`, `pause`, `resume` and a change to normal speed are
   refused exactly when the reading runs backwards or leaves 2^63 or more steps due.
 - No call panics, given arguments that fit their types.
 
-The first two are in [proved.stet](proved.stet), and the rest are in [pacer.stet](pacer.stet).
+The claims are in [proved.stet](proved.stet), [pacer.stet](pacer.stet) and [ratio.stet](ratio.stet).
 
 ## What's only tested
 - Which other speeds are refused, that extra readings don't change that, and which `Refusal` is given.
-- That a `Ratio` is in lowest terms, and how it prints and converts to a float.
+- How a `Ratio` prints and converts to a float.
 
 The tests include a comparison with a plain model on fractions of any size, for small and huge numbers.

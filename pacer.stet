@@ -147,7 +147,7 @@ pub fn Pacer.resume(edit self, now: Int) fails Refusal {
 // speed.
 pub fn Pacer.set_speed(edit self, now: Int, speed: Ratio) fails Refusal {
   claim if succeeds { (old self).can_read(now) } else { identical(self, old self) }
-  claim if (old self).can_read(now) and speed.exact() == whole(1) { succeeds }
+  claim if (old self).can_read(now) and speed.exact().equals(whole(1)) { succeeds }
   claim if succeeds { @speed == speed and @is_paused == old @is_paused }
   claim if succeeds { is_accounted_for(old self, self, now, released: 0) }
 
@@ -173,7 +173,9 @@ fn Pacer.parts_per_step(self) -> Positive { @settings.step.numerator * @scale }
 // Changes to the coarsest scale that suits both the time that's held and the new speed.
 fn Pacer.rescale(edit self, speed: Ratio) fails Refusal {
   claim @held().equals((old self).held())
-  claim if speed.exact() == whole(1) { succeeds }
+  claim if speed.exact().equals(whole(1)) { succeeds }
+
+  proof if speed.exact().equals(whole(1)) { ratio.has_least_denominator(speed, whole(1)) }
 
   // Reducing first forgets the denominators of earlier speeds, unless they've left a remainder.
   held = Ratio(@parts, @scale)
@@ -187,6 +189,7 @@ fn Pacer.rescale(edit self, speed: Ratio) fails Refusal {
     else fail :unrepresentable_speed
   prove held.numerator < @settings.step.numerator * held.denominator
   prove held.numerator * factors.denominator < @settings.step.numerator * scale
+  prove @settings.step.numerator * scale <= Int.max_value()
   self = Pacer { ..self, speed, scale, rate, parts: held.numerator * factors.denominator }
 }
 

@@ -5,7 +5,7 @@
 must not panic
 
 import ./exact { Exact, whole }
-import ./pacer { Pacer, Ratio, Settings, is_accounted_for }
+import ./pacer { Pacer, Positive, Ratio, Settings, is_accounted_for }
 
 part proofs/sessions
 
@@ -96,6 +96,13 @@ pub fn extra_readings_change_nothing(
   }
 
   proof_only(if is_level { same_steps and same_fraction } else { true })
+}
+
+// Whatever has happened to a pacer, it can go back to normal speed, however that's written.
+pub fn normal_speed_is_always_open(edit subject: Pacer, n: Positive) {
+  claim succeeds and subject.speed == Ratio(1)
+
+  subject.set_speed(subject.last_reading, Ratio(n, n))
 }
 
 // Returns how many steps were issued or dropped.

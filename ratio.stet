@@ -1,4 +1,5 @@
 // Exact fractions, for step lengths, speeds and progress through a step.
+import ./divisors { are_coprime }
 import ./exact { Exact }
 
 pub type Count = Int where it >= 0
@@ -6,6 +7,7 @@ pub type Positive = Int where it >= 1
 
 // A fraction that isn't negative. It's kept in lowest terms, so == compares values.
 pub type Ratio { pub readonly numerator: Count, pub readonly denominator: Positive }
+  claim are_coprime(@numerator, @denominator)
 
 pub Ratio is Equal
 
@@ -19,6 +21,7 @@ pub fn Ratio.new(numerator: Count, denominator: Positive = 1) -> Ratio {
   claim result.numerator * denominator == numerator * result.denominator
 
   common = numerator.gcd(denominator)
+  proof divisors.reducing_leaves_coprime(numerator, denominator, common)
   Ratio { numerator: numerator / common, denominator: denominator / common }
 }
 
@@ -27,3 +30,22 @@ pub fn Ratio.new(numerator: Count, denominator: Positive = 1) -> Ratio {
 pub fn Ratio.to_float(self) -> F64 { F64(@numerator) / F64(@denominator) }
 
 pub spec fn Ratio.exact(self) -> Exact { Exact { top: @numerator, bottom: @denominator } }
+
+pub proof fn equal_values_are_equal_ratios(a: Ratio, b: Ratio) {
+  claim (a == b) == a.exact().equals(b.exact())
+
+  if a.exact().equals(b.exact()) {
+    has_least_denominator(a, b.exact())
+    has_least_denominator(b, a.exact())
+    prove a.denominator == b.denominator
+  }
+}
+
+// Any other way to write the same value has a multiple of this denominator.
+pub proof fn has_least_denominator(ratio: Ratio, other: Exact) {
+  require ratio.exact().equals(other)
+  claim divisors.divides(ratio.denominator, other.bottom) and ratio.denominator <= other.bottom
+
+  divisors.divides_product(ratio.denominator, other.top)
+  divisors.euclid(ratio.numerator, ratio.denominator, other.bottom)
+}
