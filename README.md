@@ -61,6 +61,7 @@ Only whole steps are dropped, so the limit never moves the fraction. The time th
 
 ## Refusals
 `advance`, `pause`, `resume` and `set_speed` can fail with a `Refusal`, and then nothing has changed.
+If several apply, you get the first in this table.
 
 | Refusal | When | What to do |
 |-|-|-|
@@ -88,12 +89,13 @@ For every setting, reading and speed:
   values are equal.
 - A refused call changes nothing. `advance`, `pause`, `resume` and a change to normal speed are
   refused exactly when the reading runs backwards or leaves 2^63 or more steps due.
+- The `Refusal` is the first in the table that applies. After `reset_clock`, its reading is accepted.
 - No call panics, given arguments that fit their types.
 
 The claims are in [proved.stet](proved.stet), [pacer.stet](pacer.stet) and [ratio.stet](ratio.stet).
 
 ## What's only tested
-- Which other speeds are refused, that extra readings don't change that, and which `Refusal` is given.
-- How a `Ratio` prints and converts to a float.
+- Which other speeds are refused, and that extra readings don't change that.
+- How a `Refusal` or a `Ratio` prints, and how a `Ratio` converts to a float.
 
 The tests include a comparison with a plain model on fractions of any size, for small and huge numbers.

@@ -100,6 +100,7 @@ pub fn Pacer.fraction(self) -> Ratio {
 // Takes a reading, and issues the steps that are due, up to the limit.
 pub fn Pacer.advance(edit self, now: Int) -> Frame fails Refusal {
   claim succeeds == (old self).can_read(now)
+  claim if fails refusal { refusal == (old self).reason_to_refuse(now) }
   claim if fails { identical(self, old self) }
   claim @speed == old @speed and @is_paused == old @is_paused
   claim if succeeds {
@@ -126,6 +127,7 @@ pub fn Pacer.advance(edit self, now: Int) -> Frame fails Refusal {
 // Stops counting time from `now`. Steps that came due before then are still issued by `advance`.
 pub fn Pacer.pause(edit self, now: Int) fails Refusal {
   claim succeeds == (old self).can_read(now)
+  claim if fails refusal { refusal == (old self).reason_to_refuse(now) }
   claim if succeeds { @is_paused and @speed == old @speed } else { identical(self, old self) }
   claim if succeeds { is_accounted_for(old self, self, now, released: 0) }
 
@@ -136,6 +138,7 @@ pub fn Pacer.pause(edit self, now: Int) fails Refusal {
 // Counts time again from `now`.
 pub fn Pacer.resume(edit self, now: Int) fails Refusal {
   claim succeeds == (old self).can_read(now)
+  claim if fails refusal { refusal == (old self).reason_to_refuse(now) }
   claim if succeeds { not @is_paused and @speed == old @speed } else { identical(self, old self) }
   claim if succeeds { is_accounted_for(old self, self, now, released: 0) }
 
@@ -148,6 +151,7 @@ pub fn Pacer.resume(edit self, now: Int) fails Refusal {
 pub fn Pacer.set_speed(edit self, now: Int, speed: Ratio) fails Refusal {
   claim if succeeds { (old self).can_read(now) } else { identical(self, old self) }
   claim if (old self).can_read(now) and speed.exact().equals(whole(1)) { succeeds }
+  claim if fails refusal { refusal == (old self).reason_to_refuse(now) }
   claim if succeeds { @speed == speed and @is_paused == old @is_paused }
   claim if succeeds { is_accounted_for(old self, self, now, released: 0) }
 
@@ -164,6 +168,7 @@ pub fn Pacer.set_speed(edit self, now: Int, speed: Ratio) fails Refusal {
 // last reading. This is the way on from `clock_ran_backwards` when the clock won't catch up.
 pub fn Pacer.reset_clock(edit self, now: Int) {
   claim identical(self, Pacer { ..old self, last_reading: now })
+  claim @can_read(now) by { readable_in_parts(self, now) }
 
   @last_reading = now
 }
@@ -174,6 +179,7 @@ fn Pacer.parts_per_step(self) -> Positive { @settings.step.numerator * @scale }
 fn Pacer.rescale(edit self, speed: Ratio) fails Refusal {
   claim @held().equals((old self).held())
   claim if speed.exact().equals(whole(1)) { succeeds }
+  claim succeeds or fails :unrepresentable_speed
 
   proof if speed.exact().equals(whole(1)) { ratio.has_least_denominator(speed, whole(1)) }
 
@@ -196,6 +202,7 @@ fn Pacer.rescale(edit self, speed: Ratio) fails Refusal {
 // Adds the time since the last reading to the time that's held.
 fn Pacer.accrue(edit self, now: Int) fails Refusal {
   claim succeeds == (old self).can_read(now)
+  claim if fails refusal { refusal == (old self).reason_to_refuse(now) }
   claim if succeeds { is_accounted_for(old self, self, now, released: 0) } by {
     if succeeds { accruing_adds_up(old self, self, now) }
   }
@@ -232,6 +239,12 @@ pub spec fn Pacer.earned_by(self, now: Int) -> Exact {
 pub spec fn Pacer.can_read(self, now: Int) -> Bool {
   too_long = whole(1 << 63).times(@settings.step.exact())
   now >= @last_reading and @held().plus(@earned_by(now)).is_less_than(too_long)
+}
+
+// Why a call at `now` is refused, if it is. The speed is only blamed when the reading is good.
+pub spec fn Pacer.reason_to_refuse(self, now: Int) -> Refusal {
+  if now < @last_reading { return :clock_ran_backwards }
+  if @can_read(now) { :unrepresentable_speed } else { :too_many_steps }
 }
 
 // Whether a call took the reading `now`, and all the time that was held or earned is either still

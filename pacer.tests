@@ -175,6 +175,15 @@ test "the longest wait at the highest speed is refused without overflowing" {
   expect pacer.advance(largest) fails :too_many_steps
 }
 
+test "a bad reading is reported before a bad speed" {
+  var pacer = pacer_at(0, step: 2)
+  pacer.set_speed(0, Ratio(4))
+  too_fine = Ratio(1, largest)
+  expect pacer.set_speed(-1, too_fine) fails :clock_ran_backwards
+  expect pacer.set_speed(largest, too_fine) fails :too_many_steps
+  expect pacer.set_speed(1, too_fine) fails :unrepresentable_speed
+}
+
 test "a slider in thousandths is never refused, on a nanosecond clock" (moves: List<(u32, u16)>) {
   var pacer = Pacer(0, Settings { step: Ratio(1_000_000_000, 60), max_steps: 5 })
   for (wait, thousandths) in moves {
@@ -189,6 +198,14 @@ test "a clock that was reset carries on with the time that was held" {
   expect pacer.advance(3) fails :clock_ran_backwards
   pacer.reset_clock(3)
   expect pacer.advance(4) == frame(1, Ratio(3, 5))
+}
+
+test "a reset skips a gap that has too many steps" {
+  var pacer = pacer_at(0, step: 2)
+  pacer.set_speed(1, Ratio(4))
+  expect pacer.advance(largest - 1) fails :too_many_steps
+  pacer.reset_clock(largest - 1)
+  expect pacer.advance(largest) == frame(2, Ratio(1, 2))
 }
 
 // Each stretch is a wait, a speed for after it, and whether to pause then.
