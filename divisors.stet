@@ -9,14 +9,18 @@ pub spec fn are_coprime(a: Int, b: Int) -> Bool {
 }
 
 pub proof fn divides_product(divisor: Int, factor: Int) {
-  require divisor > 0, factor >= 0
-  claim divides(divisor, divisor * factor) and divisor * factor / divisor == factor
+  require divisor > 0
+  claim divides(divisor, divisor * factor)
 
-  division_is_unique(divisor * factor, divisor, factor, 0)
+  if factor >= 0 {
+    division_is_unique(divisor * factor, divisor, factor, 0)
+  } else {
+    division_is_unique(-(divisor * factor), divisor, -factor, 0)
+  }
 }
 
 pub proof fn divides_multiple(divisor: Int, n: Int, factor: Int) {
-  require n >= 0, factor >= 0, divides(divisor, n)
+  require divides(divisor, n)
   claim divides(divisor, n * factor)
 
   prove n * factor == divisor * (n / divisor * factor)
@@ -94,4 +98,27 @@ pub proof fn euclid(top: Int, bottom: Int, n: Int) {
   prove n == (found.x * top + found.y * bottom) * n
   prove n == bottom * times
   divides_product(bottom, times)
+}
+
+// If a/b is top/bottom in lowest terms, then a * bottom is the least common multiple of a and b.
+pub proof fn least_common_multiple(a: Int, b: Int, top: Int, bottom: Int, n: Int) {
+  require a >= 1, b >= 1, top >= 0, 1 <= bottom <= Int.max_value(), n >= 0
+  require are_coprime(top, bottom), top * b == a * bottom
+  claim (divides(a, n) and divides(b, n)) == divides(a * bottom, n)
+
+  if divides(a * bottom, n) {
+    spec times = n / (a * bottom)
+    prove n == a * (bottom * times)
+    divides_product(a, bottom * times)
+    prove n == b * (top * times)
+    divides_product(b, top * times)
+  } else if divides(a, n) and divides(b, n) {
+    prove a * (n / a) == b * (n / b)
+    prove b * (top * (n / a)) == b * (bottom * (n / b))
+    prove top * (n / a) == bottom * (n / b)
+    divides_product(bottom, n / b)
+    euclid(top, bottom, n / a)
+    prove n == a * bottom * (n / a / bottom)
+    divides_product(a * bottom, n / a / bottom)
+  }
 }

@@ -1,5 +1,6 @@
 // Fractions with no limit on their size, in which the claims about time are written. None of this
 // is compiled.
+import ./divisors { divides }
 
 // It isn't reduced, so compare two of them with `equals`.
 pub spec data Exact { top: Int, bottom: Int }
@@ -22,6 +23,8 @@ pub spec fn Exact.equals(self, other: Exact) -> Bool {
 pub spec fn Exact.is_less_than(self, other: Exact) -> Bool {
   @bottom > 0 and other.bottom > 0 and @top * other.bottom < other.top * @bottom
 }
+
+pub spec fn Exact.is_whole(self) -> Bool { divides(@bottom, @top) }
 
 pub proof fn transitive(a: Exact, b: Exact, c: Exact) {
   require a.equals(b), b.equals(c)
@@ -51,4 +54,29 @@ pub proof fn one_whole_part(m: Int, a: Exact, n: Int, b: Exact) {
 
   spec common = a.bottom * b.bottom
   prove (m - n) * common == b.top * a.bottom - a.top * b.bottom
+}
+
+pub proof fn whole_if_equal(a: Exact, n: Int) {
+  require a.equals(whole(n))
+  claim a.is_whole()
+
+  divisors.divides_product(a.bottom, n)
+}
+
+// Two numbers that differ by a whole number are both whole, or neither is.
+pub proof fn whole_apart(a: Exact, b: Exact, difference: Int) {
+  require a.equals(b.plus(whole(difference)))
+  claim a.is_whole() == b.is_whole()
+
+  if a.is_whole() {
+    spec n = a.top / a.bottom
+    prove a.top == n * a.bottom
+    prove (n * b.bottom - b.top - difference * b.bottom) * a.bottom == 0
+    whole_if_equal(b, n - difference)
+  } else if b.is_whole() {
+    spec n = b.top / b.bottom
+    prove b.top == n * b.bottom
+    prove (a.top - (n + difference) * a.bottom) * b.bottom == 0
+    whole_if_equal(a, n + difference)
+  }
 }

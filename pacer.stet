@@ -7,8 +7,9 @@ pub module
 
 must not panic
 
-part proofs/accounting
+part proofs/accounting, proofs/speeds
 
+import ./divisors
 import ./exact { whole }
 import ./ratio
 
@@ -149,7 +150,8 @@ pub fn Pacer.resume(edit self, now: Int) fails Refusal {
 // Counts each tick after `now` as `speed` ticks. A paused pacer stays paused, and resumes at this
 // speed.
 pub fn Pacer.set_speed(edit self, now: Int, speed: Ratio) fails Refusal {
-  claim if succeeds { (old self).can_read(now) } else { identical(self, old self) }
+  claim succeeds == ((old self).can_read(now) and (old self).can_represent(now, speed))
+  claim if fails { identical(self, old self) }
   claim if (old self).can_read(now) and speed.exact().equals(whole(1)) { succeeds }
   claim if fails refusal { refusal == (old self).reason_to_refuse(now) }
   claim if succeeds { @speed == speed and @is_paused == old @is_paused }
@@ -159,6 +161,7 @@ pub fn Pacer.set_speed(edit self, now: Int, speed: Ratio) fails Refusal {
   var next = self
   next.accrue(now)
   spec accrued = next
+  proof same_speeds_once_accrued(self, accrued, now, speed)
   next.rescale(speed)
   proof rescaling_adds_up(self, accrued, next, now)
   self = next
@@ -178,6 +181,7 @@ fn Pacer.parts_per_step(self) -> Positive { @settings.step.numerator * @scale }
 // Changes to the coarsest scale that suits both the time that's held and the new speed.
 fn Pacer.rescale(edit self, speed: Ratio) fails Refusal {
   claim @held().equals((old self).held())
+  claim succeeds == is_representable(@settings.step, (old self).held(), speed)
   claim if speed.exact().equals(whole(1)) { succeeds }
   claim succeeds or fails :unrepresentable_speed
 
@@ -188,6 +192,7 @@ fn Pacer.rescale(edit self, speed: Ratio) fails Refusal {
 
   // The new scale is the least common multiple of the two denominators.
   factors = Ratio(held.denominator, speed.denominator)
+  proof only_the_least_scale_matters(self, speed, held, factors)
   scale = held.denominator.checked_mul(factors.denominator) else fail :unrepresentable_speed
   if scale > finest_scale(@settings.step) { fail :unrepresentable_speed }
 
@@ -239,6 +244,36 @@ pub spec fn Pacer.earned_by(self, now: Int) -> Exact {
 pub spec fn Pacer.can_read(self, now: Int) -> Bool {
   too_long = whole(1 << 63).times(@settings.step.exact())
   now >= @last_reading and @held().plus(@earned_by(now)).is_less_than(too_long)
+}
+
+// Whether a speed can be represented along with the time that would be held at `now`.
+pub spec fn Pacer.can_represent(self, now: Int, speed: Ratio) -> Bool {
+  is_representable(@settings.step, @held().plus(@earned_by(now)), speed)
+}
+
+// The rule for speeds, as README.md gives it. If any common denominator fits, so does the least.
+pub spec fn is_representable(step: Ratio, held: Exact, speed: Ratio) -> Bool {
+  opaque
+  any n: Int {
+    is_on_scale(n, speed) and is_held_on_scale(n, step, held) and fits(n, step, speed)
+  }
+}
+
+// Whether a speed can be written with the denominator n.
+pub spec fn is_on_scale(n: Int, speed: Ratio) -> Bool {
+  n >= 1 and whole(n).times(speed.exact()).is_whole()
+}
+
+// The same, of the ticks that are held times the step's denominator.
+pub spec fn is_held_on_scale(n: Int, step: Ratio, held: Exact) -> Bool {
+  whole(n * step.denominator).times(held).is_whole()
+}
+
+// With a step of a/b, whether a×n, b×n and b×n×speed all fit in an Int.
+pub spec fn fits(n: Int, step: Ratio, speed: Ratio) -> Bool {
+  step.numerator * n <= Int.max_value()
+    and step.denominator * n <= Int.max_value()
+    and step.denominator * n * speed.numerator <= Int.max_value() * speed.denominator
 }
 
 // Why a call at `now` is refused, if it is. The speed is only blamed when the reading is good.

@@ -1,6 +1,6 @@
 // Exact fractions, for step lengths, speeds and progress through a step.
 import ./divisors { are_coprime }
-import ./exact { Exact }
+import ./exact { Exact, whole }
 
 pub type Count = Int where it >= 0
 pub type Positive = Int where it >= 1
@@ -48,4 +48,15 @@ pub proof fn has_least_denominator(ratio: Ratio, other: Exact) {
 
   divisors.divides_product(ratio.denominator, other.top)
   divisors.euclid(ratio.numerator, ratio.denominator, other.bottom)
+}
+
+pub proof fn made_whole_by(ratio: Ratio, n: Int) {
+  require n >= 0
+  claim whole(n).times(ratio.exact()).is_whole() == divisors.divides(ratio.denominator, n)
+
+  if divisors.divides(ratio.denominator, n) {
+    divisors.divides_multiple(ratio.denominator, n, ratio.numerator)
+  } else if whole(n).times(ratio.exact()).is_whole() {
+    divisors.euclid(ratio.numerator, ratio.denominator, n)
+  }
 }
