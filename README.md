@@ -90,13 +90,15 @@ For every setting, reading and speed:
 - A refused call changes nothing. `advance`, `pause`, `resume` and a change to normal speed are
   refused exactly when the reading runs backwards or leaves 2^63 or more steps due.
 - Any other speed is refused for those reasons, or by the exact rule above, and never otherwise.
+- Speeds from one scale never pile up. If each is `Ratio(n, D)` for the same D, one for which a×D,
+  b×D and b×n fit in an Int is never an `unrepresentable_speed`, however long the session.
 - The `Refusal` is the first in the table that applies. After `reset_clock`, its reading is accepted.
 - No call panics, given arguments that fit their types.
 
 The claims are in [proved.stet](proved.stet), [pacer.stet](pacer.stet) and [ratio.stet](ratio.stet).
 
 ## What's only tested
-- That speeds from one scale never pile up, and that extra readings don't change which are refused.
+- That extra readings don't change which speeds are refused.
 - How a `Refusal` or a `Ratio` prints, and how a `Ratio` converts to a float.
 
 The tests include a comparison with a plain model on fractions of any size, for small and huge numbers.

@@ -80,3 +80,12 @@ pub proof fn whole_apart(a: Exact, b: Exact, difference: Int) {
     whole_if_equal(a, n + difference)
   }
 }
+
+pub proof fn whole_after_adding(factor: Int, a: Exact, b: Exact, n: Int) {
+  require whole(factor).times(a).is_whole(), whole(factor).times(b).equals(whole(n))
+  claim whole(factor).times(a.plus(b)).is_whole()
+
+  spec m = factor * a.top / a.bottom
+  prove factor * a.top == m * a.bottom
+  whole_if_equal(whole(factor).times(a.plus(b)), m + n)
+}

@@ -5,9 +5,11 @@
 must not panic
 
 import ./exact { Exact, whole }
-import ./pacer { Pacer, Positive, Ratio, Settings, is_accounted_for }
+import ./pacer {
+  Count, Pacer, Positive, Ratio, Settings, fits, is_accounted_for, is_held_on_scale, is_on_scale,
+}
 
-part proofs/sessions
+part proofs/scales, proofs/sessions
 
 pub type Call = advance | pause | resume | set_speed(Ratio) | reset_clock
 pub data Event { now: Int, call: Call }
@@ -98,6 +100,58 @@ pub fn extra_readings_change_nothing(
   proof_only(if is_level { same_steps and same_fraction } else { true })
 }
 
+// If all of a session's speeds can be written over one denominator, then whether a speed fits on
+// that scale is all that can stand in its way, however many came before it.
+pub fn speeds_from_one_scale_never_pile_up(
+  start: Int,
+  settings: Settings,
+  scale: Positive,
+  events: [Event],
+) -> ProofOnly<Bool> {
+  proved require every event in events {
+    if event.call is :set_speed(speed) { is_on_scale(scale, speed) }
+  }
+
+  claim result
+
+  var subject = Pacer(start, settings)
+  proof starts_on_scale(scale, subject)
+  spec var refused_what_fits = false
+  for event in events {
+    invariant not refused_what_fits
+    invariant subject.settings == settings and keeps_to_scale(scale, subject)
+
+    spec before = subject
+    steps = make_call(edit subject, event) catch refusal {
+      if refusal is :unrepresentable_speed and event.call is :set_speed(speed) {
+        proof accepts_what_fits(scale, before, event.now, speed)
+        spec refused_what_fits = refused_what_fits or fits(scale, settings.step, speed)
+      }
+
+      continue
+    }
+
+    proof if event.call is not :reset_clock {
+      stays_on_scale(scale, before, subject, event.now, steps)
+    }
+  }
+
+  proof_only(not refused_what_fits)
+}
+
+// What that law asks of a speed that's written as Ratio(n, scale).
+pub proof fn one_denominator_is_one_scale(n: Count, scale: Positive, step: Ratio) {
+  claim is_on_scale(scale, Ratio(n, scale))
+  claim fits(scale, step, Ratio(n, scale))
+    == (max(step.numerator * scale, max(step.denominator * scale, step.denominator * n))
+      <= Int.max_value())
+
+  spec speed = Ratio(n, scale)
+  exact.whole_if_equal(whole(scale).times(speed.exact()), n)
+  prove step.denominator * scale * speed.numerator == step.denominator * n * speed.denominator
+  pacer.scaling_keeps_order(Int.max_value(), step.denominator * n, speed.denominator)
+}
+
 // Whatever has happened to a pacer, it can go back to normal speed, however that's written.
 pub fn normal_speed_is_always_open(edit subject: Pacer, n: Positive) {
   claim succeeds and subject.speed == Ratio(1)
@@ -105,8 +159,18 @@ pub fn normal_speed_is_always_open(edit subject: Pacer, n: Positive) {
   subject.set_speed(subject.last_reading, Ratio(n, n))
 }
 
+spec fn accepts(subject: Pacer, event: Event) -> Bool {
+  match event.call {
+    :advance | :pause | :resume => subject.can_read(event.now)
+    :set_speed(speed) => subject.can_read(event.now) and subject.can_represent(event.now, speed)
+    :reset_clock => true
+  }
+}
+
 // Returns how many steps were issued or dropped.
 fn make_call(edit subject: Pacer, event: Event) -> Int {
+  claim succeeds == accepts(old subject, event)
+  claim if fails refusal { refusal == (old subject).reason_to_refuse(event.now) }
   claim if fails { identical(subject, old subject) }
   claim if succeeds and event.call is not :reset_clock {
     is_accounted_for(old subject, subject, event.now, result)

@@ -48,7 +48,7 @@ proof fn readable_in_parts(start: Pacer, now: Int) {
   )
 }
 
-proof fn scaling_keeps_order(a: Int, b: Int, factor: Int) {
+internal proof fn scaling_keeps_order(a: Int, b: Int, factor: Int) {
   require factor > 0
   claim (a < b) == (a * factor < b * factor)
 }
