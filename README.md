@@ -80,8 +80,11 @@ For every setting, reading and speed:
 - Over any series of calls, unpaused time, scaled by the speed then in force, equals the steps issued
   plus the time held plus the time dropped. Paused time adds nothing.
 - Extra readings between the same calls change neither the final fraction nor the total of steps
-  issued, waiting and dropped. So until the limit bites, they don't change the steps issued. This is
-  for sessions with no refusal and no `reset_clock`.
+  issued, waiting and dropped. So until the limit bites, they don't change the steps issued. Nor do they
+  change which speeds can be represented. This holds past refused calls, with two exceptions:
+  - An extra reading can decide whether the reading of a `pause`, `resume` or `set_speed` is refused.
+    One that's dated before it now runs backwards, and one with 2^63 steps due may now have fewer.
+  - `reset_clock` forgets the time since the last reading, so an extra one just before it counts.
 - A frame has at most `max_steps`, and leaves at most `max_backlog`. No step is put off unless the
   frame is full, and none is dropped unless the backlog is full too.
 - The fraction is at least 0 and less than 1.
@@ -98,7 +101,6 @@ For every setting, reading and speed:
 The claims are in [proved.stet](proved.stet), [pacer.stet](pacer.stet) and [ratio.stet](ratio.stet).
 
 ## What's only tested
-- That extra readings don't change which speeds are refused.
 - How a `Refusal` or a `Ratio` prints, and how a `Ratio` converts to a float.
 
 The tests include a comparison with a plain model on fractions of any size, for small and huge numbers.

@@ -208,6 +208,39 @@ test "a reset skips a gap that has too many steps" {
   expect pacer.advance(largest) == frame(2, Ratio(1, 2))
 }
 
+test "a stray backwards reading leaves no trace, whichever call brings it" {
+  var pacer = pacer_at(0, step: 10)
+  expect pacer.advance(14) == frame(1, Ratio(2, 5))
+  expect pacer.advance(3) fails :clock_ran_backwards
+  expect pacer.pause(13) fails :clock_ran_backwards
+  expect pacer.set_speed(0, Ratio(2)) fails :clock_ran_backwards
+  expect pacer.advance(37) == frame(2, Ratio(7, 10))
+}
+
+// These three are where `extra_readings_change_nothing` stops, and show that it has to.
+test "an extra reading makes a pause that's dated before it run backwards" {
+  var often = pacer_at(0, step: 10), seldom = pacer_at(0, step: 10)
+  expect often.advance(20) == frame(2, Ratio(0))
+  expect often.pause(15) fails :clock_ran_backwards
+  expect seldom.pause(15) succeeds
+}
+
+test "an extra reading can save a pause from having too many steps" {
+  var often = pacer_at(-1, step: 1), seldom = pacer_at(-1, step: 1)
+  expect often.advance(0) == frame(1, Ratio(0))
+  expect often.pause(largest) succeeds
+  expect seldom.pause(largest) fails :too_many_steps
+}
+
+test "a reset forgets the time since the last reading, so an extra one saves some" {
+  var often = pacer_at(100, step: 10), seldom = pacer_at(100, step: 10)
+  expect often.advance(104) == frame(0, Ratio(2, 5))
+  often.reset_clock(0)
+  seldom.reset_clock(0)
+  expect often.advance(1) == frame(0, Ratio(1, 2))
+  expect seldom.advance(1) == frame(0, Ratio(1, 10))
+}
+
 // Each stretch is a wait, a speed for after it, and whether to pause then.
 type Stretch { ticks: u8, speed: (u8, u8), pauses: Bool }
 

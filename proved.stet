@@ -6,7 +6,8 @@ must not panic
 
 import ./exact { Exact, whole }
 import ./pacer {
-  Count, Pacer, Positive, Ratio, Settings, fits, is_accounted_for, is_held_on_scale, is_on_scale,
+  Count, Pacer, Positive, Ratio, Refusal, Settings, fits, is_accounted_for, is_held_on_scale,
+  is_on_scale,
 }
 
 part proofs/scales, proofs/sessions
@@ -55,17 +56,16 @@ pub fn all_time_is_accounted_for(
 
 pub type Entry = extra_reading(Int) | shared(Event)
 
-// Two pacers get the same calls, but one is also read in between. If they end on the same reading,
-// they have the same fraction, and the same total of steps issued, dropped and waiting. Until the
-// limit bites, an `advance` leaves none dropped or waiting.
+// Two pacers get the same calls, but one is also read in between, and both carry on past those that
+// are refused. If they end on the same reading, they have the same fraction, and the same total of
+// steps issued, dropped and waiting. Until the limit bites, an `advance` leaves none dropped or
+// waiting. The two early returns are the only ways for them to part.
 pub fn extra_readings_change_nothing(
   start: Int,
   settings: Settings,
   entries: [Entry],
 ) -> ProofOnly<Bool> {
-  // A reset forgets the time since the last reading, so there an extra one does matter.
-  require every entry in entries { not (entry is :shared(event) and event.call is :reset_clock) }
-  claim if succeeds { result }
+  claim result
 
   var often = Pacer(start, settings), seldom = Pacer(start, settings)
   spec var often_total = 0, seldom_total = 0
@@ -78,16 +78,29 @@ pub fn extra_readings_change_nothing(
       :shared(event) => event
     }
 
-    spec often_before = often
-    often_steps = make_call(edit often, event)
-    proof run_ahead(often_before, often, often_total, often_steps, seldom, seldom_total)
-    spec often_total += often_steps
-    if entry is :extra_reading(_) { continue }
+    // A reset forgets the time since the last reading, so an extra one just before it does matter.
+    if event.call is :reset_clock and often.last_reading != seldom.last_reading {
+      return proof_only(true)
+    }
 
+    spec often_before = often
     spec seldom_before = seldom
-    seldom_steps = make_call(edit seldom, event)
-    proof catch_up(often, often_total, seldom_before, seldom, seldom_total, seldom_steps)
-    spec seldom_total += seldom_steps
+    first = attempt(edit often, event)
+    second = if entry is :shared(_) { attempt(edit seldom, event) } else { Outcome {} }
+
+    // Only one of them has paused, resumed or changed speed. That's because the other couldn't take
+    // the reading, and never because it couldn't represent the speed.
+    if event.call is not :advance and (first.refusal is none) != (second.refusal is none) {
+      proof agree_on_speeds(often_before, often_total, seldom_before, seldom_total, event)
+      return proof_only((first.refusal else second.refusal) != :unrepresentable_speed)
+    }
+
+    proof both_move_on(
+      often_before, often, often_total, first.released, seldom_before, seldom, seldom_total,
+      second.released,
+    )
+    spec often_total += first.released
+    spec seldom_total += second.released
   }
 
   spec same_steps = often_total + often.backlog == seldom_total + seldom.backlog
@@ -157,6 +170,13 @@ pub fn normal_speed_is_always_open(edit subject: Pacer, n: Positive) {
   claim succeeds and subject.speed == Ratio(1)
 
   subject.set_speed(subject.last_reading, Ratio(n, n))
+}
+
+data Outcome { released: Int = 0, refusal: Refusal? = none }
+
+fn attempt(edit subject: Pacer, event: Event) -> Outcome {
+  released = make_call(edit subject, event) catch refusal { return Outcome { refusal } }
+  Outcome { released }
 }
 
 spec fn accepts(subject: Pacer, event: Event) -> Bool {

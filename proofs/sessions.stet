@@ -67,16 +67,12 @@ proof fn run_ahead(
   claim would_draw_level(after, earlier + released, behind, behind_total)
 
   spec now = after.last_reading
-  spec time = accounted(behind, behind_total)
-  spec so_far = time.plus(behind.earned_by(before.last_reading))
-  carry_forward(before, after, now, earlier, released, so_far)
-  spec first = if behind.is_paused { 0 } else { before.last_reading - behind.last_reading }
-  spec second = if behind.is_paused { 0 } else { now - before.last_reading }
-  split_payment(time, first, second, behind.speed.exact())
+  level_at(before, earlier, behind, behind_total, now)
+  carry_forward(before, after, now, earlier, released, accounted(before, earlier))
   exact.transitive(
     accounted(after, earlier + released),
-    so_far.plus(before.earned_by(now)),
-    time.plus(behind.earned_by(now)),
+    accounted(before, earlier).plus(before.earned_by(now)),
+    accounted(behind, behind_total).plus(behind.earned_by(now)),
   )
 }
 
@@ -95,6 +91,115 @@ proof fn catch_up(
   spec time = accounted(before, earlier)
   carry_forward(before, after, ahead.last_reading, earlier, released, time)
   start_level(ahead, ahead_total, after, earlier + released)
+}
+
+proof fn either_way_round(a: Pacer, a_total: Int, b: Pacer, b_total: Int) {
+  require keeps_pace(a, a_total, b, b_total)
+  claim keeps_pace(b, b_total, a, a_total)
+
+  level_at(a, a_total, b, b_total, b.last_reading)
+  spec time = accounted(b, b_total)
+  prove time.equals(time.plus(b.earned_by(b.last_reading)))
+  exact.transitive(
+    time,
+    time.plus(b.earned_by(b.last_reading)),
+    accounted(a, a_total).plus(a.earned_by(b.last_reading)),
+  )
+}
+
+// Pacers that keep pace would account for the same time at any reading.
+proof fn level_at(a: Pacer, a_total: Int, b: Pacer, b_total: Int, now: Int) {
+  require keeps_pace(a, a_total, b, b_total)
+  claim accounted(a, a_total)
+    .plus(a.earned_by(now))
+    .equals(accounted(b, b_total).plus(b.earned_by(now)))
+
+  spec time = accounted(b, b_total)
+  spec so_far = time.plus(b.earned_by(a.last_reading))
+  spec first = if b.is_paused { 0 } else { a.last_reading - b.last_reading }
+  spec second = if b.is_paused { 0 } else { now - a.last_reading }
+  exact.add_to_both(accounted(a, a_total), so_far, a.earned_by(now))
+  split_payment(time, first, second, b.speed.exact())
+  exact.transitive(
+    accounted(a, a_total).plus(a.earned_by(now)),
+    so_far.plus(a.earned_by(now)),
+    time.plus(b.earned_by(now)),
+  )
+}
+
+// Each pacer has taken the reading or been left as it was, or else both were reset while level.
+proof fn both_move_on(
+  a: Pacer,
+  next_a: Pacer,
+  a_total: Int,
+  a_released: Int,
+  b: Pacer,
+  next_b: Pacer,
+  b_total: Int,
+  b_released: Int,
+) {
+  spec a_moved = is_accounted_for(a, next_a, next_a.last_reading, a_released)
+  spec b_moved = is_accounted_for(b, next_b, next_b.last_reading, b_released)
+  spec a_stayed = a_released == 0 and identical(a, next_a)
+  spec b_stayed = b_released == 0 and identical(b, next_b)
+  spec are_level = next_a.last_reading == next_b.last_reading
+  spec were_reset = a.last_reading == b.last_reading
+    and are_level
+    and next_a.settings == a.settings
+    and next_b.settings == b.settings
+    and accounted(next_a, a_total + a_released) == accounted(a, a_total)
+    and accounted(next_b, b_total + b_released) == accounted(b, b_total)
+
+  require keeps_pace(a, a_total, b, b_total)
+  require next_a.speed == next_b.speed, next_a.is_paused == next_b.is_paused
+  require (a_moved and b_moved and are_level)
+    or (a_moved and b_stayed)
+    or (a_stayed and b_moved)
+    or (a_stayed and b_stayed)
+    or were_reset
+
+  claim keeps_pace(next_a, a_total + a_released, next_b, b_total + b_released)
+
+  if a_moved and b_moved and are_level {
+    run_ahead(a, next_a, a_total, a_released, b, b_total)
+    catch_up(next_a, a_total + a_released, b, next_b, b_total, b_released)
+  } else if a_moved and b_stayed {
+    run_ahead(a, next_a, a_total, a_released, b, b_total)
+  } else if a_stayed and b_moved {
+    either_way_round(a, a_total, b, b_total)
+    run_ahead(b, next_b, b_total, b_released, a, a_total)
+    either_way_round(next_b, b_total + b_released, a, a_total)
+  } else if were_reset {
+    prove next_b.earned_by(next_a.last_reading).top == 0
+    spec time = accounted(b, b_total)
+    exact.transitive(accounted(a, a_total), time.plus(b.earned_by(a.last_reading)), time)
+    start_level(next_a, a_total + a_released, next_b, b_total + b_released)
+  }
+}
+
+// At any reading, the times that they'd hold differ by whole steps, which suit every scale.
+proof fn agree_on_speeds(a: Pacer, a_total: Int, b: Pacer, b_total: Int, event: Event) {
+  require keeps_pace(a, a_total, b, b_total)
+  claim if event.call is :set_speed(speed) {
+    a.can_represent(event.now, speed) == b.can_represent(event.now, speed)
+  }
+
+  if event.call is :set_speed(speed) {
+    spec step = a.settings.step
+    spec a_held = a.held().plus(a.earned_by(event.now))
+    spec b_held = b.held().plus(b.earned_by(event.now))
+    level_at(a, a_total, b, b_total, event.now)
+    exact.swap_terms(a.held(), a.earned_by(event.now), whole(a_total).times(step.exact()))
+    exact.swap_terms(b.held(), b.earned_by(event.now), whole(b_total).times(step.exact()))
+    move_payment(a_held, a_total, b_held, b_total, step.exact())
+    pacer.same_speeds(step, a_held, b_held, b_total - a_total, speed)
+  }
+}
+
+proof fn move_payment(a: Exact, m: Int, b: Exact, n: Int, unit: Exact) {
+  require a.bottom > 0, b.bottom > 0, unit.bottom > 0
+  require a.plus(whole(m).times(unit)).equals(b.plus(whole(n).times(unit)))
+  claim a.equals(b.plus(whole(n - m).times(unit)))
 }
 
 // There's only one way to split a time into whole steps and a fraction that's less than 1.
