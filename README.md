@@ -86,7 +86,9 @@ For every setting, reading and speed:
     One that's dated before it now runs backwards, and one with 2^63 steps due may now have fewer.
   - `reset_clock` forgets the time since the last reading, so an extra one just before it counts.
 - A frame has at most `max_steps`, and leaves at most `max_backlog`. No step is put off unless the
-  frame is full, and none is dropped unless the backlog is full too.
+  frame is full, and none is dropped unless the backlog is full too. With a `max_backlog` of
+  `Int.max_value()`, none is ever dropped.
+- During a pause, `advance` only deals with steps that were already due, and the fraction stays put.
 - The fraction is at least 0 and less than 1.
 - A `Ratio` has the value that you gave it, in lowest terms, and two are `==` exactly when their
   values are equal.
@@ -96,6 +98,8 @@ For every setting, reading and speed:
 - Speeds from one scale never pile up. If each is `Ratio(n, D)` for the same D, one for which a×D,
   b×D and b×n fit in an Int is never an `unrepresentable_speed`, however long the session.
 - The `Refusal` is the first in the table that applies. After `reset_clock`, its reading is accepted.
+- You can't get stuck. At the last reading, `advance` and a change to normal speed always succeed.
+  With no backlog, so does `advance` one tick later.
 - No call panics, given arguments that fit their types.
 
 The claims are in [proved.stet](proved.stet), [pacer.stet](pacer.stet) and [ratio.stet](ratio.stet).

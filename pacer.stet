@@ -117,6 +117,18 @@ pub fn Pacer.advance(edit self, now: Int) -> Frame fails Refusal {
   claim if succeeds and @backlog + result.dropped > 0 { result.steps == @settings.max_steps }
   claim if succeeds and result.dropped > 0 { @backlog == @settings.max_backlog }
 
+  // A replay loses nothing, and a pause neither makes new steps nor moves the picture.
+  claim if succeeds and @settings.max_backlog == Int.max_value() { result.dropped == 0 }
+  claim if succeeds and @is_paused {
+    result.steps + result.dropped + @backlog == old @backlog
+      and result.fraction == (old self).fraction()
+  }
+
+  // Advancing in stages always works, since one tick is never too many once the backlog is paid.
+  claim if now == old @last_reading or (now == old @last_reading + 1 and old @backlog == 0) {
+    succeeds
+  }
+
   @accrue(now)
 
   steps = min(@backlog, @settings.max_steps)

@@ -184,6 +184,15 @@ test "a bad reading is reported before a bad speed" {
   expect pacer.set_speed(1, too_fine) fails :unrepresentable_speed
 }
 
+test "a tick at the highest speed can be taken once the backlog is paid" {
+  var pacer = pacer_at(0, step: 1, max_steps: largest - 1, max_backlog: largest)
+  pacer.set_speed(0, Ratio(largest))
+  expect pacer.advance(1) == frame(largest - 1, Ratio(0))
+  expect pacer.advance(2) fails :too_many_steps
+  expect pacer.advance(1) == frame(1, Ratio(0))
+  expect pacer.advance(2) == frame(largest - 1, Ratio(0))
+}
+
 test "a slider in thousandths is never refused, on a nanosecond clock" (moves: List<(u32, u16)>) {
   var pacer = Pacer(0, Settings { step: Ratio(1_000_000_000, 60), max_steps: 5 })
   for (wait, thousandths) in moves {

@@ -9,6 +9,7 @@ import ./pacer {
   Count, Pacer, Positive, Ratio, Refusal, Settings, fits, is_accounted_for, is_held_on_scale,
   is_on_scale,
 }
+import ./ratio
 
 part proofs/scales, proofs/sessions
 
@@ -169,6 +170,9 @@ pub proof fn one_denominator_is_one_scale(n: Count, scale: Positive, step: Ratio
 pub fn normal_speed_is_always_open(edit subject: Pacer, n: Positive) {
   claim succeeds and subject.speed == Ratio(1)
 
+  proof pacer.readable_in_parts(subject, subject.last_reading)
+  prove Ratio(n, n).exact().equals(whole(1))
+  proof ratio.equal_values_are_equal_ratios(Ratio(n, n), Ratio(1))
   subject.set_speed(subject.last_reading, Ratio(n, n))
 }
 

@@ -32,7 +32,7 @@ proof fn paying_nothing(time: Exact, step: Exact) {
   claim time.plus(whole(0).times(step)).equals(time)
 }
 
-proof fn readable_in_parts(start: Pacer, now: Int) {
+internal proof fn readable_in_parts(start: Pacer, now: Int) {
   spec step = start.settings.step
   spec ticks = if start.is_paused { 0 } else { now - start.last_reading }
   spec parts = start.parts_held() + ticks * start.rate
