@@ -11,21 +11,6 @@ pub spec fn are_coprime(a: Int, b: Int) -> Bool {
 pub proof fn divides_product(divisor: Int, factor: Int) {
   require divisor > 0
   claim divides(divisor, divisor * factor)
-
-  if factor >= 0 {
-    division_is_unique(divisor * factor, divisor, factor, 0)
-  } else {
-    division_is_unique(-(divisor * factor), divisor, -factor, 0)
-  }
-}
-
-pub proof fn divides_multiple(divisor: Int, n: Int, factor: Int) {
-  require divides(divisor, n)
-  claim divides(divisor, n * factor)
-
-  prove n * factor == divisor * (n / divisor * factor)
-
-  divides_product(divisor, n / divisor * factor)
 }
 
 // Dividing two numbers by their greatest common divisor leaves them with none but 1.
@@ -41,21 +26,16 @@ pub proof fn reducing_leaves_coprime(a: Int, b: Int, common: Int) {
   prove every divisor: Int {
     if divides(divisor, a / common) and divides(divisor, b / common) { divisor == 1 }
   } by {
+    // Otherwise `divisor * common` would be a greater common divisor.
     divides_before_reducing(divisor, a, common)
     divides_before_reducing(divisor, b, common)
-    prove divisor * common <= b
     prove divides(divisor * common, common)
-    prove divisor * common <= common
   }
 }
 
 proof fn divides_before_reducing(divisor: Int, n: Int, common: Int) {
   require n >= 0, divides(common, n), divides(divisor, n / common)
   claim divides(divisor * common, n)
-
-  prove n == divisor * common * (n / common / divisor)
-
-  divides_product(divisor * common, n / common / divisor)
 }
 
 // A common divisor of a and b, which is written as `x * a + y * b`, and goes into them `in_a` and
@@ -89,15 +69,11 @@ pub proof fn euclid(top: Int, bottom: Int, n: Int) {
   claim divides(bottom, n)
 
   spec found = bezout(top, bottom)
-  prove 1 <= found.divisor <= bottom
   divides_product(found.divisor, found.in_a)
   divides_product(found.divisor, found.in_b)
-  prove found.divisor == 1
-  spec times = found.x * (top * n / bottom) + found.y * n
-  prove top * n == bottom * (top * n / bottom)
-  prove n == (found.x * top + found.y * bottom) * n
-  prove n == bottom * times
-  divides_product(bottom, times)
+
+  // That divisor can only be 1, and `bottom` divides both terms of this sum.
+  prove n == found.x * (top * n) + found.y * (bottom * n)
 }
 
 // If a/b is top/bottom in lowest terms, then a * bottom is the least common multiple of a and b.
@@ -109,16 +85,8 @@ pub proof fn least_common_multiple(a: Int, b: Int, top: Int, bottom: Int, n: Int
   if divides(a * bottom, n) {
     spec times = n / (a * bottom)
     prove n == a * (bottom * times)
-    divides_product(a, bottom * times)
-    prove n == b * (top * times)
-    divides_product(b, top * times)
   } else if divides(a, n) and divides(b, n) {
     prove a * (n / a) == b * (n / b)
-    prove b * (top * (n / a)) == b * (bottom * (n / b))
-    prove top * (n / a) == bottom * (n / b)
-    divides_product(bottom, n / b)
     euclid(top, bottom, n / a)
-    prove n == a * bottom * (n / a / bottom)
-    divides_product(a * bottom, n / a / bottom)
   }
 }

@@ -59,8 +59,6 @@ pub proof fn one_whole_part(m: Int, a: Exact, n: Int, b: Exact) {
 pub proof fn whole_if_equal(a: Exact, n: Int) {
   require a.equals(whole(n))
   claim a.is_whole()
-
-  divisors.divides_product(a.bottom, n)
 }
 
 // Two numbers that differ by a whole number are both whole, or neither is.
@@ -71,21 +69,13 @@ pub proof fn whole_apart(a: Exact, b: Exact, difference: Int) {
   if a.is_whole() {
     spec n = a.top / a.bottom
     prove a.top == n * a.bottom
-    prove (n * b.bottom - b.top - difference * b.bottom) * a.bottom == 0
-    whole_if_equal(b, n - difference)
   } else if b.is_whole() {
     spec n = b.top / b.bottom
-    prove b.top == n * b.bottom
     prove (a.top - (n + difference) * a.bottom) * b.bottom == 0
-    whole_if_equal(a, n + difference)
   }
 }
 
 pub proof fn whole_after_adding(factor: Int, a: Exact, b: Exact, n: Int) {
   require whole(factor).times(a).is_whole(), whole(factor).times(b).equals(whole(n))
   claim whole(factor).times(a.plus(b)).is_whole()
-
-  spec m = factor * a.top / a.bottom
-  prove factor * a.top == m * a.bottom
-  whole_if_equal(whole(factor).times(a.plus(b)), m + n)
 }

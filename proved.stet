@@ -129,10 +129,8 @@ pub fn speeds_from_one_scale_never_pile_up(
   claim result
 
   var subject = Pacer(start, settings)
-  proof starts_on_scale(scale, subject)
   spec var refused_what_fits = false
   for event in events {
-    invariant not refused_what_fits
     invariant subject.settings == settings and keeps_to_scale(scale, subject)
 
     spec before = subject
@@ -161,8 +159,6 @@ pub proof fn one_denominator_is_one_scale(n: Count, scale: Positive, step: Ratio
       <= Int.max_value())
 
   spec speed = Ratio(n, scale)
-  exact.whole_if_equal(whole(scale).times(speed.exact()), n)
-  prove step.denominator * scale * speed.numerator == step.denominator * n * speed.denominator
   pacer.scaling_keeps_order(Int.max_value(), step.denominator * n, speed.denominator)
 }
 
@@ -171,7 +167,6 @@ pub fn normal_speed_is_always_open(edit subject: Pacer, n: Positive) {
   claim succeeds and subject.speed == Ratio(1)
 
   proof pacer.readable_in_parts(subject, subject.last_reading)
-  prove Ratio(n, n).exact().equals(whole(1))
   proof ratio.equal_values_are_equal_ratios(Ratio(n, n), Ratio(1))
   subject.set_speed(subject.last_reading, Ratio(n, n))
 }

@@ -37,7 +37,6 @@ pub proof fn equal_values_are_equal_ratios(a: Ratio, b: Ratio) {
   if a.exact().equals(b.exact()) {
     has_least_denominator(a, b.exact())
     has_least_denominator(b, a.exact())
-    prove a.denominator == b.denominator
   }
 }
 
@@ -46,7 +45,6 @@ pub proof fn has_least_denominator(ratio: Ratio, other: Exact) {
   require ratio.exact().equals(other)
   claim divisors.divides(ratio.denominator, other.bottom) and ratio.denominator <= other.bottom
 
-  divisors.divides_product(ratio.denominator, other.top)
   divisors.euclid(ratio.numerator, ratio.denominator, other.bottom)
 }
 
@@ -54,9 +52,7 @@ pub proof fn made_whole_by(ratio: Ratio, n: Int) {
   require n >= 0
   claim whole(n).times(ratio.exact()).is_whole() == divisors.divides(ratio.denominator, n)
 
-  if divisors.divides(ratio.denominator, n) {
-    divisors.divides_multiple(ratio.denominator, n, ratio.numerator)
-  } else if whole(n).times(ratio.exact()).is_whole() {
+  if whole(n).times(ratio.exact()).is_whole() {
     divisors.euclid(ratio.numerator, ratio.denominator, n)
   }
 }

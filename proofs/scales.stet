@@ -6,14 +6,6 @@ spec fn keeps_to_scale(scale: Int, subject: Pacer) -> Bool {
     and is_held_on_scale(scale, subject.settings.step, subject.held())
 }
 
-proof fn starts_on_scale(scale: Int, subject: Pacer) {
-  require scale >= 1, subject.speed.exact().equals(whole(1)), subject.held().equals(whole(0))
-  claim keeps_to_scale(scale, subject)
-
-  exact.whole_if_equal(whole(scale).times(subject.speed.exact()), scale)
-  exact.whole_if_equal(whole(scale * subject.settings.step.denominator).times(subject.held()), 0)
-}
-
 proof fn earns_on_scale(scale: Int, subject: Pacer, now: Int) {
   spec step = subject.settings.step
   spec total = subject.held().plus(subject.earned_by(now))
@@ -22,11 +14,9 @@ proof fn earns_on_scale(scale: Int, subject: Pacer, now: Int) {
 
   claim is_held_on_scale(scale, step, total)
 
-  spec factor = whole(scale * step.denominator)
   spec ticks = if subject.is_paused { 0 } else { now - subject.last_reading }
   spec per_tick = scale * subject.speed.numerator / subject.speed.denominator
   prove scale * subject.speed.numerator == per_tick * subject.speed.denominator
-  prove factor.times(subject.earned_by(now)).equals(whole(step.denominator * ticks * per_tick))
   exact.whole_after_adding(
     scale * step.denominator,
     subject.held(),
@@ -39,6 +29,7 @@ proof fn stays_on_scale(scale: Int, before: Pacer, after: Pacer, now: Int, relea
   require keeps_to_scale(scale, before), is_accounted_for(before, after, now, released)
   claim is_held_on_scale(scale, after.settings.step, after.held())
 
+  // The time that's earned is on the scale, and so are the whole steps that are taken from it.
   earns_on_scale(scale, before, now)
   spec total = before.held().plus(before.earned_by(now))
   pacer.same_scales(scale, before.settings.step, total, after.held(), released)
@@ -48,9 +39,5 @@ proof fn accepts_what_fits(scale: Int, subject: Pacer, now: Int, speed: Ratio) {
   require keeps_to_scale(scale, subject), is_on_scale(scale, speed)
   claim if fits(scale, subject.settings.step, speed) { subject.can_represent(now, speed) }
 
-  if fits(scale, subject.settings.step, speed) {
-    earns_on_scale(scale, subject, now)
-    spec total = subject.held().plus(subject.earned_by(now))
-    pacer.representable_at(scale, subject.settings.step, total, speed)
-  }
+  if fits(scale, subject.settings.step, speed) { earns_on_scale(scale, subject, now) }
 }

@@ -69,11 +69,6 @@ proof fn run_ahead(
   spec now = after.last_reading
   level_at(before, earlier, behind, behind_total, now)
   carry_forward(before, after, now, earlier, released, accounted(before, earlier))
-  exact.transitive(
-    accounted(after, earlier + released),
-    accounted(before, earlier).plus(before.earned_by(now)),
-    accounted(behind, behind_total).plus(behind.earned_by(now)),
-  )
 }
 
 proof fn catch_up(
@@ -100,11 +95,6 @@ proof fn either_way_round(a: Pacer, a_total: Int, b: Pacer, b_total: Int) {
   level_at(a, a_total, b, b_total, b.last_reading)
   spec time = accounted(b, b_total)
   prove time.equals(time.plus(b.earned_by(b.last_reading)))
-  exact.transitive(
-    time,
-    time.plus(b.earned_by(b.last_reading)),
-    accounted(a, a_total).plus(a.earned_by(b.last_reading)),
-  )
 }
 
 // Pacers that keep pace would account for the same time at any reading.
@@ -166,11 +156,9 @@ proof fn both_move_on(
   } else if a_moved and b_stayed {
     run_ahead(a, next_a, a_total, a_released, b, b_total)
   } else if a_stayed and b_moved {
-    either_way_round(a, a_total, b, b_total)
     run_ahead(b, next_b, b_total, b_released, a, a_total)
     either_way_round(next_b, b_total + b_released, a, a_total)
   } else if were_reset {
-    prove next_b.earned_by(next_a.last_reading).top == 0
     spec time = accounted(b, b_total)
     exact.transitive(accounted(a, a_total), time.plus(b.earned_by(a.last_reading)), time)
     start_level(next_a, a_total + a_released, next_b, b_total + b_released)

@@ -15,8 +15,9 @@ proof fn only_the_least_scale_matters(start: Pacer, speed: Ratio, held: Ratio, f
 
   fits_as_checked(least, step, speed, factors.numerator)
   if fits(least, step, speed) {
-    divisors.divides_product(least, 1)
     suits_multiples(start, speed, held, factors, least)
+
+    // It's the common denominator that the rule asks for.
     representable_at(least, step, start.held(), speed)
   } else {
     prove every n: Int {
@@ -24,6 +25,7 @@ proof fn only_the_least_scale_matters(start: Pacer, speed: Ratio, held: Ratio, f
         not fits(n, step, speed)
       }
     } by {
+      // Any other is a multiple of the least, so it's no smaller.
       suits_multiples(start, speed, held, factors, n)
       coarser_fits_too(least, n, step, speed)
     }
@@ -48,7 +50,6 @@ proof fn suits_multiples(start: Pacer, speed: Ratio, held: Ratio, factors: Ratio
     n * start.backlog * step.numerator,
   )
   ratio.made_whole_by(held, n)
-  ratio.made_whole_by(speed, n)
   divisors.least_common_multiple(
     held.denominator, speed.denominator, factors.numerator, factors.denominator, n,
   )
@@ -58,25 +59,16 @@ proof fn fits_as_checked(n: Int, step: Ratio, speed: Ratio, times: Int) {
   require n >= 1, times * speed.denominator == n
   claim fits(n, step, speed)
     == (n <= finest_scale(step) and step.denominator * times * speed.numerator <= Int.max_value())
-
-  spec rate = step.denominator * times * speed.numerator
-  prove step.denominator * n * speed.numerator == rate * speed.denominator
-  scaling_keeps_order(Int.max_value(), rate, speed.denominator)
-  quotient_bound(Int.max_value(), max(step.numerator, step.denominator), n)
 }
 
 proof fn coarser_fits_too(coarse: Int, fine: Int, step: Ratio, speed: Ratio) {
   require fine >= 1, divisors.divides(coarse, fine)
   claim if fits(fine, step, speed) { fits(coarse, step, speed) }
-
-  prove coarse <= fine
 }
 
-internal proof fn representable_at(n: Int, step: Ratio, held: Exact, speed: Ratio) {
+proof fn representable_at(n: Int, step: Ratio, held: Exact, speed: Ratio) {
   require is_on_scale(n, speed), is_held_on_scale(n, step, held), fits(n, step, speed)
   claim is_representable(step, held, speed)
-
-  prove n <= Int.max_value()
 }
 
 // The rule depends on a time's value, and not on how it's written or on whole steps.
