@@ -11,6 +11,10 @@
   would depend on whether the clock was read just before pausing.
 - **Which speeds are there?** Any fraction from zero up. Zero holds time still, as a pause does.
   There are no negative speeds, since a step can't be taken back.
+- **Does reading often or seldom agree even if the clock misbehaves?** The spec's only exception is
+  the limit. Here an extra reading also matters if a later pause, resume or speed change is dated
+  before it (which is then refused), if it saves such a call from having 2^63 steps due, or if
+  `reset_clock` comes next. Hiding those would mean taking back steps or guessing at lost time.
 
 ## Rules that must always hold
 1. No time is lost or invented. Unpaused time, scaled by the speed then in force, equals the steps
@@ -23,3 +27,6 @@
 5. Time that passes during a pause never turns into steps.
 6. A call that's refused changes nothing, and no reading or speed crashes the pacer.
 7. I'm never stuck at an odd speed: normal speed can always be represented.
+8. A speed is only refused if it can't be represented, and speeds from one scale never pile up.
+9. A refusal tells me its real cause, since I act differently on each.
+10. Two ratios of the same value are the same ratio.

@@ -80,11 +80,12 @@ For every setting, reading and speed:
 - Over any series of calls, unpaused time, scaled by the speed then in force, equals the steps issued
   plus the time held plus the time dropped. Paused time adds nothing.
 - Extra readings between the same calls change neither the final fraction nor the total of steps
-  issued, waiting and dropped. So until the limit bites, they don't change the steps issued. Nor do they
-  change which speeds can be represented. This holds past refused calls, with two exceptions:
-  - An extra reading can decide whether the reading of a `pause`, `resume` or `set_speed` is refused.
-    One that's dated before it now runs backwards, and one with 2^63 steps due may now have fewer.
-  - `reset_clock` forgets the time since the last reading, so an extra one just before it counts.
+  issued, waiting and dropped. So until the limit bites, they don't change the steps issued. Nor do
+  they change which speeds can be represented. This goes on holding after refused calls, and stops
+  in just two cases, where an extra reading really does matter:
+  - It decides whether a `pause`, `resume` or `set_speed` can take its reading. One that's dated
+    before the extra reading now runs backwards, and one with 2^63 steps due may now have fewer.
+  - It comes just before a `reset_clock`, which forgets the time since the last reading.
 - A frame has at most `max_steps`, and leaves at most `max_backlog`. No step is put off unless the
   frame is full, and none is dropped unless the backlog is full too. With a `max_backlog` of
   `Int.max_value()`, none is ever dropped.
@@ -97,14 +98,21 @@ For every setting, reading and speed:
 - Any other speed is refused for those reasons, or by the exact rule above, and never otherwise.
 - Speeds from one scale never pile up. If each is `Ratio(n, D)` for the same D, one for which a×D,
   b×D and b×n fit in an Int is never an `unrepresentable_speed`, however long the session.
-- The `Refusal` is the first in the table that applies. After `reset_clock`, its reading is accepted.
+- The `Refusal` is the first in the table that applies.
+- `reset_clock` changes nothing but the last reading.
 - You can't get stuck. At the last reading, `advance` and a change to normal speed always succeed.
   With no backlog, so does `advance` one tick later.
 - No call panics, given arguments that fit their types.
 
 The claims are in [proved.stet](proved.stet), [pacer.stet](pacer.stet) and [ratio.stet](ratio.stet).
+They rely on the standard library's claims, such as those of `gcd`.
+
+## What's checked at run time
+- That a step is above zero, and that a `Count` or a `Positive` is in range. Tests show that each
+  mistake panics.
 
 ## What's only tested
+- The example above, and the demo.
 - How a `Refusal` or a `Ratio` prints, and how a `Ratio` converts to a float.
 
 The tests include a comparison with a plain model on fractions of any size, for small and huge numbers.
