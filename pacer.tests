@@ -164,6 +164,20 @@ test "the finest and the fastest speeds are just those that fit" {
   expect pacer.set_speed(0, Ratio(largest / 3 + 1)) fails :unrepresentable_speed
 }
 
+test "a step and a speed that are both given to nine places work together" {
+  var pacer = Pacer(0, Settings { step: Ratio(16_666_666_667, 1_000_000_000), max_steps: 5 })
+  pacer.set_speed(0, Ratio(333_333_333, 1_000_000_000))
+  expect pacer.advance(100) == frame(1, Ratio(16_666_666_633, 16_666_666_667))
+  pacer.set_speed(100, Ratio(1))
+  expect pacer.advance(120) == frame(2, Ratio(3_333_333_299, 16_666_666_667))
+}
+
+test "half speed is accepted when a tick is an even number of very short steps" {
+  var pacer = Pacer(0, Settings { step: Ratio(1, 1 << 62), max_steps: largest })
+  pacer.set_speed(0, Ratio(1, 2))
+  expect pacer.advance(1) == frame(1 << 61, Ratio(0))
+}
+
 test "a speed that would leave no way back to normal speed is refused" {
   var pacer = Pacer(0, Settings { step: Ratio(1, 4), max_steps: 1 })
   expect pacer.set_speed(0, Ratio(1, largest)) fails :unrepresentable_speed
