@@ -162,6 +162,16 @@ pub proof fn one_denominator_is_one_scale(n: Count, scale: Positive, step: Ratio
   pacer.scaling_keeps_order(Int.max_value(), step.denominator * n, speed.denominator)
 }
 
+// If any pacer at all can hold this time at some speed, then this one can change to that speed. It
+// doesn't use the rule for speeds, so it shows that the rule asks for no more than it needs to.
+pub fn no_speed_is_refused_needlessly(edit subject: Pacer, now: Int, other: Pacer) {
+  proved require subject.can_read(now), other.settings == subject.settings
+  proved require subject.held().plus(subject.earned_by(now)).equals(other.held())
+  claim succeeds
+
+  subject.set_speed(now, other.speed)
+}
+
 // Whatever has happened to a pacer, it can go back to normal speed, however that's written.
 pub fn normal_speed_is_always_open(edit subject: Pacer, n: Positive) {
   claim succeeds and subject.speed == Ratio(1)
