@@ -69,8 +69,8 @@ If several apply, you get the first in this table.
 | `too_many_steps` | 2^63 or more steps would be due. | Advance in stages, or call `reset_clock` to skip the gap. |
 | `unrepresentable_speed` | Counting exactly would need numbers too large for an Int. | Keep the speed that you have, or choose a simpler one. |
 
-Exactly: let the step be a/b, and let N be the least common denominator of the new speed and of b
-times the ticks that are held. The speed is refused if a×N, b×N or b×N×speed doesn't fit in an Int.
+Exactly: let the step be a/b in lowest terms, and let N be the least common denominator of b×speed
+and b×(the ticks held). The speed is refused if a×N, b×N or b×N×speed doesn't fit in an Int.
 Each speed can leave a remainder in the time that's held, so a few dozen unrelated denominators can
 add up to a refusal. **Take your speeds from one scale,** such as `Ratio(n, 1000)`, and N never grows
 past it. Normal speed can always be represented.
@@ -96,6 +96,8 @@ For every setting, reading and speed:
 - A refused call changes nothing. `advance`, `pause`, `resume` and a change to normal speed are
   refused exactly when the reading runs backwards or leaves 2^63 or more steps due.
 - Any other speed is refused for those reasons, or by the exact rule above, and never otherwise.
+  That rule asks for no more than a `Pacer`'s fields need: if any pacer with your settings could hold
+  the same time at that speed, yours accepts it.
 - Speeds from one scale never pile up. If each is `Ratio(n, D)` for the same D, one for which a×D,
   b×D and b×n fit in an Int is never an `unrepresentable_speed`, however long the session.
 - The `Refusal` is the first in the table that applies.

@@ -202,13 +202,16 @@ fn Pacer.rescale(edit self, speed: Ratio) fails Refusal {
   // Reducing first forgets the denominators of earlier speeds, unless they've left a remainder.
   held = Ratio(@parts, @scale)
 
+  // On a scale of 1, a tick is worth `speed.numerator` times this many parts.
+  unit = Ratio(@settings.step.denominator, speed.denominator)
+
   // The new scale is the least common multiple of the two denominators.
-  factors = Ratio(held.denominator, speed.denominator)
-  proof only_the_least_scale_matters(self, speed, held, factors)
+  factors = Ratio(held.denominator, unit.denominator)
+  proof only_the_least_scale_matters(self, speed, held, unit, factors)
   scale = held.denominator.checked_mul(factors.denominator) else fail :unrepresentable_speed
   if scale > finest_scale(@settings.step) { fail :unrepresentable_speed }
 
-  rate = (@settings.step.denominator * factors.numerator).checked_mul(speed.numerator)
+  rate = (unit.numerator * factors.numerator).checked_mul(speed.numerator)
     else fail :unrepresentable_speed
   prove held.numerator < @settings.step.numerator * held.denominator
   prove held.numerator * factors.denominator < @settings.step.numerator * scale
@@ -267,18 +270,16 @@ pub spec fn Pacer.can_represent(self, now: Int, speed: Ratio) -> Bool {
 pub spec fn is_representable(step: Ratio, held: Exact, speed: Ratio) -> Bool {
   opaque
   any n: Int {
-    is_on_scale(n, speed) and is_held_on_scale(n, step, held) and fits(n, step, speed)
+    n >= 1
+      and is_on_scale(n, step, speed.exact())
+      and is_on_scale(n, step, held)
+      and fits(n, step, speed)
   }
 }
 
-// Whether a speed can be written with the denominator n.
-pub spec fn is_on_scale(n: Int, speed: Ratio) -> Bool {
-  n >= 1 and whole(n).times(speed.exact()).is_whole()
-}
-
-// The same, of the ticks that are held times the step's denominator.
-pub spec fn is_held_on_scale(n: Int, step: Ratio, held: Exact) -> Bool {
-  whole(n * step.denominator).times(held).is_whole()
+// Whether a time is a whole number of parts on the scale n. A speed is the time that a tick earns.
+pub spec fn is_on_scale(n: Int, step: Ratio, time: Exact) -> Bool {
+  whole(n * step.denominator).times(time).is_whole()
 }
 
 // With a step of a/b, whether a×n, b×n and b×n×speed all fit in an Int.

@@ -6,8 +6,7 @@ must not panic
 
 import ./exact { Exact, whole }
 import ./pacer {
-  Count, Pacer, Positive, Ratio, Refusal, Settings, fits, is_accounted_for, is_held_on_scale,
-  is_on_scale,
+  Count, Pacer, Positive, Ratio, Refusal, Settings, fits, is_accounted_for, is_on_scale,
 }
 import ./ratio
 
@@ -123,7 +122,7 @@ pub fn speeds_from_one_scale_never_pile_up(
   events: [Event],
 ) -> ProofOnly<Bool> {
   proved require every event in events {
-    if event.call is :set_speed(speed) { is_on_scale(scale, speed) }
+    if event.call is :set_speed(speed) { is_on_scale(scale, settings.step, speed.exact()) }
   }
 
   claim result
@@ -153,12 +152,13 @@ pub fn speeds_from_one_scale_never_pile_up(
 
 // What that law asks of a speed that's written as Ratio(n, scale).
 pub proof fn one_denominator_is_one_scale(n: Count, scale: Positive, step: Ratio) {
-  claim is_on_scale(scale, Ratio(n, scale))
+  claim is_on_scale(scale, step, Ratio(n, scale).exact())
   claim fits(scale, step, Ratio(n, scale))
     == (max(step.numerator * scale, max(step.denominator * scale, step.denominator * n))
       <= Int.max_value())
 
   spec speed = Ratio(n, scale)
+  exact.whole_if_equal(whole(scale * step.denominator).times(speed.exact()), step.denominator * n)
   pacer.scaling_keeps_order(Int.max_value(), step.denominator * n, speed.denominator)
 }
 
@@ -169,6 +169,9 @@ pub fn no_speed_is_refused_needlessly(edit subject: Pacer, now: Int, other: Pace
   proved require subject.held().plus(subject.earned_by(now)).equals(other.held())
   claim succeeds
 
+  spec time = subject.held().plus(subject.earned_by(now))
+  proof pacer.represents_its_own_speed(other)
+  proof pacer.same_speeds(other.settings.step, time, other.held(), 0, other.speed)
   subject.set_speed(now, other.speed)
 }
 

@@ -2,8 +2,8 @@
 part of proved
 
 spec fn keeps_to_scale(scale: Int, subject: Pacer) -> Bool {
-  is_on_scale(scale, subject.speed)
-    and is_held_on_scale(scale, subject.settings.step, subject.held())
+  is_on_scale(scale, subject.settings.step, subject.speed.exact())
+    and is_on_scale(scale, subject.settings.step, subject.held())
 }
 
 proof fn earns_on_scale(scale: Int, subject: Pacer, now: Int) {
@@ -12,22 +12,22 @@ proof fn earns_on_scale(scale: Int, subject: Pacer, now: Int) {
 
   require keeps_to_scale(scale, subject)
 
-  claim is_held_on_scale(scale, step, total)
+  claim is_on_scale(scale, step, total)
 
   spec ticks = if subject.is_paused { 0 } else { now - subject.last_reading }
-  spec per_tick = scale * subject.speed.numerator / subject.speed.denominator
-  prove scale * subject.speed.numerator == per_tick * subject.speed.denominator
+  spec per_tick = scale * step.denominator * subject.speed.numerator / subject.speed.denominator
+  prove scale * step.denominator * subject.speed.numerator == per_tick * subject.speed.denominator
   exact.whole_after_adding(
     scale * step.denominator,
     subject.held(),
     subject.earned_by(now),
-    step.denominator * ticks * per_tick,
+    ticks * per_tick,
   )
 }
 
 proof fn stays_on_scale(scale: Int, before: Pacer, after: Pacer, now: Int, released: Int) {
   require keeps_to_scale(scale, before), is_accounted_for(before, after, now, released)
-  claim is_held_on_scale(scale, after.settings.step, after.held())
+  claim is_on_scale(scale, after.settings.step, after.held())
 
   // The time that's earned is on the scale, and so are the whole steps that are taken from it.
   earns_on_scale(scale, before, now)
@@ -36,7 +36,8 @@ proof fn stays_on_scale(scale: Int, before: Pacer, after: Pacer, now: Int, relea
 }
 
 proof fn accepts_what_fits(scale: Int, subject: Pacer, now: Int, speed: Ratio) {
-  require keeps_to_scale(scale, subject), is_on_scale(scale, speed)
+  require scale >= 1, keeps_to_scale(scale, subject)
+  require is_on_scale(scale, subject.settings.step, speed.exact())
   claim if fits(scale, subject.settings.step, speed) { subject.can_represent(now, speed) }
 
   if fits(scale, subject.settings.step, speed) { earns_on_scale(scale, subject, now) }

@@ -52,12 +52,14 @@ fn Model.issue(edit self, due: Int) -> Answer {
   :frame(steps, dropped, progress)
 }
 
-// The rule for speeds, as README.md gives it.
+// Cuts a step into the fewest parts that can count the time held, and a tick at this speed and at
+// normal speed. The step and both ticks have to fit in an Int.
 fn can_represent(step: Fraction, held: Fraction, speed: Fraction) -> Bool {
-  above = Fraction { top: step.top, bottom: nat(1) }
-  below = Fraction { top: step.bottom, bottom: nat(1) }
-  common = Fraction { top: lcm(held.times(below).bottom, speed.bottom), bottom: nat(1) }
-  [above, below, below.times(speed)].all(n => n.times(common).floor() is not none)
+  var parts = nat(1)
+  for time in [held, speed, fraction(1)] { parts = lcm(parts, time.over(step).bottom) }
+
+  part = step.over(Fraction { top: parts, bottom: nat(1) })
+  [step, speed, fraction(1)].all(time => time.over(part).floor() is not none)
 }
 
 fn make_call(edit subject: Pacer, now: Int, call: Call) -> Answer {
@@ -150,4 +152,23 @@ test "it agrees with the model as the remainders of many speeds pile up" {
   }
 
   compare(0, Settings { step: each(Ratio(1), Ratio(1_000_000_000, 60)), max_steps: 5 }, calls)
+}
+
+// Numbers that are drawn freely seldom have a large factor in common, so these are built from some.
+type Factored { twos: Int where 0 <= it <= 40, threes: Few, rest: Several }
+
+fn Factored.value(self) -> Positive { 2.pow(@twos) * 3.pow(@threes) * @rest }
+
+test "it agrees with the model when the step and the speeds share large factors" (
+  step: (Factored, Factored),
+  speeds: List<(Few, Factored, Factored)>,
+) {
+  var now = 0, calls = List<(Int, Call)>()
+  for (wait, above, below) in speeds {
+    calls.push((now, :set_speed(Ratio(above.value(), below.value()))))
+    now += wait
+    calls.push((now, :advance))
+  }
+
+  compare(0, Settings { step: Ratio(step.0.value(), step.1.value()), max_steps: 5 }, calls)
 }
