@@ -14,7 +14,8 @@
 - **Does reading often or seldom agree even if the clock misbehaves?** The spec's only exception is
   the limit. Here an extra reading also matters if a later pause, resume or speed change is dated
   before it (which is then refused), if it saves such a call from having 2^63 steps due, or if
-  `reset_clock` comes next. Hiding those would mean taking back steps or guessing at lost time.
+  `reset_clock` comes next while unpaused. Hiding those would mean taking back steps or guessing at
+  lost time.
 
 ## Rules that must always hold
 1. No time is lost or invented. Unpaused time, scaled by the speed then in force, equals the steps

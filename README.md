@@ -85,7 +85,8 @@ For every setting, reading and speed:
   in just two cases, where an extra reading really does matter:
   - It decides whether a `pause`, `resume` or `set_speed` can take its reading. One that's dated
     before the extra reading now runs backwards, and one with 2^63 steps due may now have fewer.
-  - It comes just before a `reset_clock`, which forgets the time since the last reading.
+  - It comes just before a `reset_clock` on an unpaused pacer, which forgets the time since the
+    last reading.
 - A frame has at most `max_steps`, and leaves at most `max_backlog`. No step is put off unless the
   frame is full, and none is dropped unless the backlog is full too. With a `max_backlog` of
   `Int.max_value()`, none is ever dropped.

@@ -264,6 +264,16 @@ test "a reset forgets the time since the last reading, so an extra one saves som
   expect seldom.advance(1) == frame(0, Ratio(1, 10))
 }
 
+test "a reset during a pause loses nothing, however often the clock was read" {
+  var often = pacer_at(100, step: 10)
+  often.pause(104)
+  var seldom = copy often
+  expect often.advance(200) == frame(0, Ratio(2, 5))
+  often.reset_clock(0)
+  seldom.reset_clock(0)
+  expect often == seldom
+}
+
 // Each stretch is a wait, a speed for after it, and whether to pause then.
 type Stretch { ticks: u8, speed: (u8, u8), pauses: Bool }
 

@@ -79,9 +79,9 @@ pub fn extra_readings_change_nothing(
     }
 
     // A reset forgets the time since the last reading, so an extra one just before it does matter.
-    if event.call is :reset_clock and often.last_reading != seldom.last_reading {
-      return proof_only(true)
-    }
+    // During a pause, that time wouldn't have counted anyway.
+    is_apart = often.last_reading != seldom.last_reading
+    if event.call is :reset_clock and is_apart and not often.is_paused { return proof_only(true) }
 
     spec often_before = often
     spec seldom_before = seldom

@@ -117,7 +117,8 @@ proof fn level_at(a: Pacer, a_total: Int, b: Pacer, b_total: Int, now: Int) {
   )
 }
 
-// Each pacer has taken the reading or been left as it was, or else both were reset while level.
+// Each pacer has taken the reading or been left as it was, or else both were reset while level or
+// paused.
 proof fn both_move_on(
   a: Pacer,
   next_a: Pacer,
@@ -133,7 +134,7 @@ proof fn both_move_on(
   spec a_stayed = a_released == 0 and identical(a, next_a)
   spec b_stayed = b_released == 0 and identical(b, next_b)
   spec are_level = next_a.last_reading == next_b.last_reading
-  spec were_reset = a.last_reading == b.last_reading
+  spec were_reset = (a.last_reading == b.last_reading or a.is_paused)
     and are_level
     and next_a.settings == a.settings
     and next_b.settings == b.settings
