@@ -79,14 +79,16 @@ past it. Normal speed can always be represented.
 For every setting, reading and speed:
 - Over any series of calls, unpaused time, scaled by the speed then in force, equals the steps issued
   plus the time held plus the time dropped. Paused time adds nothing.
-- Extra readings between the same calls change neither the final fraction nor the total of steps
-  issued, waiting and dropped. So until the limit bites, they don't change the steps issued. Nor do
-  they change which speeds can be represented. This goes on holding after refused calls, and stops
-  in just two cases, where an extra reading really does matter:
+- Two pacers that get the same calls, one with extra readings in between, agree whenever they have
+  the same `last_reading`: on the fraction, and on the total of steps issued, waiting and dropped. So
+  once both have accepted an `advance` at the same reading, they've issued the same steps, unless the
+  limit dropped some or is holding some back. They also agree on which speeds can be represented.
+  This goes on holding after refused calls, and stops in just two cases, where an extra reading can
+  matter:
   - It decides whether a `pause`, `resume` or `set_speed` can take its reading. One that's dated
     before the extra reading now runs backwards, and one with 2^63 steps due may now have fewer.
-  - It comes just before a `reset_clock` on an unpaused pacer, which forgets the time since the
-    last reading.
+  - It leaves them with different last readings at a `reset_clock` while they're unpaused. A reset
+    forgets the time since the last reading.
 - A frame has at most `max_steps`, and leaves at most `max_backlog`. No step is put off unless the
   frame is full, and none is dropped unless the backlog is full too. With a `max_backlog` of
   `Int.max_value()`, none is ever dropped.

@@ -240,6 +240,21 @@ test "a stray backwards reading leaves no trace, whichever call brings it" {
   expect pacer.advance(37) == frame(2, Ratio(7, 10))
 }
 
+test "pacers that are read often and seldom agree once both have advanced to the same reading" {
+  var often = pacer_at(0, step: 10), seldom = pacer_at(0, step: 10)
+  expect often.advance(27) == frame(2, Ratio(7, 10))
+
+  // Their last call is the same, but not their last reading.
+  expect often.advance(15) fails :clock_ran_backwards
+  expect seldom.advance(15) == frame(1, Ratio(1, 2))
+
+  // Now their last reading is the same, but one has a step that it hasn't issued.
+  often.pause(28)
+  seldom.pause(28)
+  expect often.advance(30) == frame(0, Ratio(4, 5))
+  expect seldom.advance(30) == frame(1, Ratio(4, 5))
+}
+
 // These three are where `extra_readings_change_nothing` stops, and show that it has to.
 test "an extra reading makes a pause that's dated before it run backwards" {
   var often = pacer_at(0, step: 10), seldom = pacer_at(0, step: 10)
