@@ -69,6 +69,9 @@ If several apply, you get the first in this table.
 | `too_many_steps` | 2^63 or more steps would be due. | Advance in stages, or call `reset_clock` to skip the gap. |
 | `unrepresentable_speed` | Counting exactly would need numbers too large for an Int. | Keep the speed that you have, or choose a simpler one. |
 
+A `pause`, `resume` or `set_speed` that's refused hasn't happened, so don't just skip it. If its
+reading ran backwards, as an input event's timestamp can, make the call again at `last_reading`.
+
 Exactly: let the step be a/b in lowest terms, and let N be the least common denominator of b×speed
 and b×(the ticks held). The speed is refused if a×N, b×N or b×N×speed doesn't fit in an Int.
 Each speed can leave a remainder in the time that's held, so a few dozen unrelated denominators can

@@ -14,6 +14,14 @@ test "the example gives the answers in its comments" {
   expect pace.advance(6010) == Frame { steps: 5, dropped: 10, fraction: Ratio(3, 10) }
 }
 
+test "a pause that's dated before the last frame can be made again at the last reading" {
+  var pace = Pacer(0, Settings { step: Ratio(10), max_steps: 5 })
+  expect pace.advance(25).steps == 2
+  expect pace.pause(24) fails :clock_ran_backwards
+  pace.pause(pace.last_reading)
+  expect pace.advance(1000) == Frame { steps: 0, dropped: 0, fraction: Ratio(1, 2) }
+}
+
 expect "{Refusal.clock_ran_backwards}" == "the clock reads less than it did before"
 expect "{Refusal.too_many_steps}" == "more steps are due than an Int can count"
 expect "{Refusal.unrepresentable_speed}" == "time can't be counted exactly at that speed"
