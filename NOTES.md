@@ -16,6 +16,9 @@
   before it (which is then refused), if it saves such a call from having 2^63 steps due, or if
   `reset_clock` comes next while unpaused. Hiding those would mean taking back steps or guessing at
   lost time.
+- **May the fraction's float be 1.0?** The spec has no floats. Here `to_float` just rounds, so a
+  fraction within about 10^-16 of 1 gives 1.0. That's harmless for drawing, but not for an index into
+  a table. The alternative is to give the float just below 1.
 
 ## Rules that must always hold
 1. No time is lost or invented. Unpaused time, scaled by the speed then in force, equals the steps

@@ -29,6 +29,7 @@ fn main() {
 
 In each frame, call `advance`, simulate `frame.steps` steps, and draw `frame.fraction.to_float()` of
 the way between your last two states. [demo/main.stet](demo/main.stet) does that on the real clock.
+The fraction is always less than 1, but its float is rounded, and can be 1.0.
 
 ## Calls
 | Call | What it does |

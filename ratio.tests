@@ -15,3 +15,12 @@ test "a common factor makes no difference" (numerator: u16, denominator: u16, fa
   common = Int(factor) + 1
   expect Ratio(numerator * common, below * common) == Ratio(numerator, below)
 }
+
+test "a float is as close as rounding allows, and never on the wrong side of 1" (
+  numerator: Count,
+  denominator: Positive,
+) {
+  float = Ratio(numerator, denominator).to_float()
+  expect (float * F64(denominator) - F64(numerator)).abs() <= F64(numerator) * 4.0 * F64.epsilon()
+  expect if numerator < denominator { 0.0 <= float <= 1.0 } else { float >= 1.0 }
+}

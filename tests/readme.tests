@@ -14,6 +14,14 @@ test "the example gives the answers in its comments" {
   expect pace.advance(6010) == Frame { steps: 5, dropped: 10, fraction: Ratio(3, 10) }
 }
 
+test "a fraction that's just under 1 can round to a float of 1" {
+  var pace = Pacer(0, Settings { step: Ratio(1_000_000_000), max_steps: 5 })
+  pace.set_speed(999_999_999, Ratio(999_999_999, 1_000_000_000))
+  frame = pace.advance(1_000_000_000)
+  expect frame.steps == 0 and frame.fraction == Ratio(10.pow(18) - 1, 10.pow(18))
+  expect frame.fraction.to_float() == 1.0
+}
+
 test "a pause that's dated before the last frame can be made again at the last reading" {
   var pace = Pacer(0, Settings { step: Ratio(10), max_steps: 5 })
   expect pace.advance(25).steps == 2
