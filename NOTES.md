@@ -16,6 +16,10 @@
   before it (which is then refused), if it saves such a call from having 2^63 steps due, or if
   `reset_clock` comes next while unpaused. Hiding those would mean taking back steps or guessing at
   lost time.
+- **May earlier speeds rule out an ordinary one?** The spec doesn't say how much has to be
+  representable. Here it's what fits in an Int, so the remainders of four unrelated speeds can get
+  999/1000 refused however long you wait. The alternatives are numbers of any size, or a call that
+  drops the remainder and reports it.
 - **May the fraction's float be 1.0?** The spec has no floats. Here `to_float` just rounds, so a
   fraction within about 10^-16 of 1 gives 1.0. That's harmless for drawing, but not for an index into
   a table. The alternative is to give the float just below 1.

@@ -75,9 +75,10 @@ reading ran backwards, as an input event's timestamp can, make the call again at
 
 Exactly: let the step be a/b in lowest terms, and let N be the least common denominator of b×speed
 and b×(the ticks held). The speed is refused if a×N, b×N or b×N×speed doesn't fit in an Int.
-Each speed can leave a remainder in the time that's held, so a few dozen unrelated denominators can
-add up to a refusal. **Take your speeds from one scale,** such as `Ratio(n, 1000)`, and N never grows
-past it. Normal speed can always be represented.
+Each speed can leave a remainder in the time that's held, and running at normal speed doesn't clear
+it. At 60 steps a second on a nanosecond clock, four unrelated denominators near 1000 can be enough
+for a fifth to be refused. **Take all your speeds from one scale,** such as `Ratio(n, 1000)`, and N
+never grows past it. Normal speed can always be represented.
 
 ## What's proved
 For every setting, reading and speed:

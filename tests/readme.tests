@@ -30,6 +30,18 @@ test "a pause that's dated before the last frame can be made again at the last r
   expect pace.advance(1000) == Frame { steps: 0, dropped: 0, fraction: Ratio(1, 2) }
 }
 
+test "four unrelated speeds can leave no room for a fifth, even an hour later" {
+  var pace = Pacer(0, Settings { step: Ratio(1_000_000_000, 60), max_steps: 5 })
+  for denominator in [1001, 1003, 1007, 1009] {
+    pace.set_speed(pace.last_reading, Ratio(1000, denominator))
+    _ = pace.advance(pace.last_reading + 16_000_019)
+  }
+
+  pace.set_speed(pace.last_reading, Ratio(1))
+  _ = pace.advance(pace.last_reading + 3_600_000_000_000)
+  expect pace.set_speed(pace.last_reading, Ratio(999, 1000)) fails :unrepresentable_speed
+}
+
 expect "{Refusal.clock_ran_backwards}" == "the clock reads less than it did before"
 expect "{Refusal.too_many_steps}" == "more steps are due than an Int can count"
 expect "{Refusal.unrepresentable_speed}" == "time can't be counted exactly at that speed"
