@@ -70,7 +70,7 @@ pub proof fn euclid(top: Int, bottom: Int, n: Int) {
 
   spec found = bezout(top, bottom)
   divides_product(found.divisor, found.in_a)
-  divides_product(found.divisor, found.in_b)
+  divides_product(found.divisor, found.in_b)  // So it divides both.
 
   // That divisor can only be 1, and `bottom` divides both terms of this sum.
   prove n == found.x * (top * n) + found.y * (bottom * n)
@@ -84,7 +84,7 @@ pub proof fn least_common_multiple(a: Int, b: Int, top: Int, bottom: Int, n: Int
 
   if divides(a * bottom, n) {
     spec times = n / (a * bottom)
-    prove n == a * (bottom * times)
+    prove n == a * (bottom * times)  // So a divides n.
   } else if divides(a, n) and divides(b, n) {
     prove a * (n / a) == b * (n / b)
     euclid(top, bottom, n / a)

@@ -158,7 +158,6 @@ pub proof fn one_denominator_is_one_scale(n: Count, scale: Positive, step: Ratio
       <= Int.max_value())
 
   spec speed = Ratio(n, scale)
-  exact.whole_if_equal(whole(scale * step.denominator).times(speed.exact()), step.denominator * n)
   pacer.scaling_keeps_order(Int.max_value(), step.denominator * n, speed.denominator)
 }
 

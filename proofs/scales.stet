@@ -16,7 +16,6 @@ proof fn earns_on_scale(scale: Int, subject: Pacer, now: Int) {
 
   spec ticks = if subject.is_paused { 0 } else { now - subject.last_reading }
   spec per_tick = scale * step.denominator * subject.speed.numerator / subject.speed.denominator
-  prove scale * step.denominator * subject.speed.numerator == per_tick * subject.speed.denominator
   exact.whole_after_adding(
     scale * step.denominator,
     subject.held(),
@@ -40,5 +39,6 @@ proof fn accepts_what_fits(scale: Int, subject: Pacer, now: Int, speed: Ratio) {
   require is_on_scale(scale, subject.settings.step, speed.exact())
   claim if fits(scale, subject.settings.step, speed) { subject.can_represent(now, speed) }
 
+  // The time that would be held at `now` is on the scale too.
   if fits(scale, subject.settings.step, speed) { earns_on_scale(scale, subject, now) }
 }

@@ -34,7 +34,6 @@ proof fn only_the_least_scale_matters(
     } by {
       // Any other is a multiple of the least, so it's no smaller.
       suits_multiples(start, speed, held, unit, factors, n)
-      coarser_fits_too(least, n, step, speed)
     }
   }
 }
@@ -64,7 +63,6 @@ proof fn suits_multiples(
     whole(n).times(held.exact()),
     n * start.backlog * step.numerator,
   )
-  ratio.made_whole_by(held, n)
   suits_speed(n, step, speed, unit)
   divisors.least_common_multiple(
     held.denominator, unit.denominator, factors.numerator, factors.denominator, n,
@@ -79,6 +77,8 @@ proof fn suits_speed(n: Int, step: Ratio, speed: Ratio, unit: Ratio) {
   ratio.made_whole_by(speed, n * step.denominator)
   spec unreduced = Exact { top: n * step.denominator, bottom: speed.denominator }
   exact.whole_apart(unreduced, whole(n).times(unit.exact()), 0)
+
+  // `unit` is in lowest terms, so only multiples of its denominator make it whole.
   ratio.made_whole_by(unit, n)
 }
 
@@ -86,11 +86,6 @@ proof fn fits_as_checked(n: Int, step: Ratio, speed: Ratio, units: Int) {
   require n >= 1, units * speed.denominator == step.denominator * n
   claim fits(n, step, speed)
     == (n <= finest_scale(step) and units * speed.numerator <= Int.max_value())
-}
-
-proof fn coarser_fits_too(coarse: Int, fine: Int, step: Ratio, speed: Ratio) {
-  require fine >= 1, divisors.divides(coarse, fine)
-  claim if fits(fine, step, speed) { fits(coarse, step, speed) }
 }
 
 proof fn representable_at(n: Int, step: Ratio, held: Exact, speed: Ratio) {
