@@ -73,8 +73,10 @@ If several apply, you get the first in this table.
 A `pause`, `resume` or `set_speed` that's refused hasn't happened, so don't just skip it. If its
 reading ran backwards, as an input event's timestamp can, make the call again at `last_reading`.
 
-Exactly: let the step be a/b in lowest terms, and let N be the least common denominator of b×speed
-and b×(the ticks held). The speed is refused if a×N, b×N or b×N×speed doesn't fit in an Int.
+The exact rule for speeds is this. Let the step be a/b in lowest terms, and let N be the least common
+denominator of b×speed and b×(the ticks held). The speed is refused if a×N, b×N or b×N×speed doesn't
+fit in an Int.
+
 Each speed can leave a remainder in the time that's held, and running at normal speed doesn't clear
 it. At 60 steps a second on a nanosecond clock, four unrelated denominators near 1000 can be enough
 for a fifth to be refused. **Take all your speeds from one scale,** such as `Ratio(n, 1000)`, and N
