@@ -1,40 +1,43 @@
 # Notes
 
 ## Open questions about the spec
-- **Is a step a whole number of ticks?** The spec only says that readings are. A sixtieth of a second
-  isn't a whole number of milliseconds or nanoseconds, and rounding it would drift, so a step may be
-  any fraction of ticks above zero.
-- **Do pausing, resuming and changing speed issue steps?** Here they take a reading and hold the time
-  up to it, and the next `advance` issues the steps. So an input handler can't lose steps by ignoring
-  an answer, and can't take a frame past its catch-up limit.
-- **Can a paused pacer issue steps?** Yes, those that came due before the pause. Otherwise the total
-  would depend on whether the clock was read just before pausing.
-- **Which speeds are there?** Any fraction from zero up. Zero holds time still, as a pause does.
-  There are no negative speeds, since a step can't be taken back.
-- **Does reading often or seldom agree even if the clock misbehaves?** The spec's only exception is
-  the limit. Here an extra reading also matters if a later pause, resume or speed change is dated
-  before it (which is then refused), if it saves such a call from having 2^63 steps due, or if
-  `reset_clock` comes next while unpaused. Hiding those would mean taking back steps or guessing at
-  lost time.
-- **May earlier speeds rule out an ordinary one?** The spec doesn't say how much has to be
-  representable. Here it's what fits in an Int, so the remainders of four unrelated speeds can get
-  999/1000 refused however long you wait. The alternatives are numbers of any size, or a call that
-  drops the remainder and reports it.
-- **May the fraction's float be 1.0?** The spec has no floats. Here `to_float` just rounds, so a
-  fraction within about 10^-16 of 1 gives 1.0. That's harmless for drawing, but not for an index into
-  a table. The alternative is to give the float just below 1.
+- **What does a seek do on a pacer that has no recording?** The ticket doesn't say. Here it's refused
+  as `no_recording`, once its reading has been checked. The alternative is to let it discard the
+  backlog, but there's no target to go to.
+- **Is a seek with 2^63 steps due an exception to "often or seldom"?** The ticket only names one
+  that's dated before an extra reading. But a seek is refused for its reading as a pause would be, so
+  here it shares both of a pause's exceptions. This one can't arise on a recording that stops.
 
 ## Rules that must always hold
-1. No time is lost or invented. Unpaused time, scaled by the speed then in force, equals the steps
-   issued, plus the time still held, plus the time reported as dropped.
-2. My frame rate doesn't change my simulation. Until the limit bites, reading the clock often or
-   seldom gives the same total steps and the same final fraction.
+1. No time is lost or invented. Unpaused time, scaled by the speed then in force, less any past a
+   stopping recording's end, equals the steps issued plus the time held, dropped and discarded by
+   seeks.
+2. My frame rate doesn't change my simulation or my replay. Until the limit bites, reading the clock
+   often or seldom gives the same position and fraction after a frame at the same reading, and the
+   same total of steps issued and discarded, across ends, wraps and seeks.
 3. A frame never has more steps than my limit. No step is put off unless the frame is full, and none
    is dropped unless the backlog is full too.
 4. The fraction is exact, at least 0 and less than 1.
 5. Time that passes during a pause never turns into steps.
-6. A call that's refused changes nothing, and no reading or speed crashes the pacer.
-7. I'm never stuck at an odd speed: normal speed can always be represented.
+6. A call that's refused changes nothing, and no reading, speed or target crashes the pacer.
+7. I'm never stuck at an odd speed: normal speed can always be represented. At a seek's reading, so
+   can any speed that a new pacer would accept.
 8. A speed is only refused if it can't be represented, and speeds from one scale never pile up.
 9. A refusal tells me its real cause, since I act differently on each.
 10. Two ratios of the same value are the same ratio.
+11. I never leave my recording. The position is always the last seek's target, or 0, plus the steps
+    issued and dropped since, less the length for each wrap. It's below the length on a repeating
+    recording. On one that stops, the position plus the time held never passes the length.
+
+## Decided by the owner
+- A step may be any fraction of ticks above zero.
+- Pausing, resuming and changing speed issue no steps. They hold the time up to their reading, and the
+  next `advance` issues it.
+- A paused pacer still issues the steps that came due before the pause.
+- A speed is any fraction from zero up. Zero holds time still, and there are no negative speeds.
+- Rule 2 has exceptions. An extra reading matters if a later pause, resume, speed change or seek is
+  dated before it (which is then refused), if it saves a pause, resume or speed change from having
+  2^63 steps due, or if `reset_clock` comes next while unpaused.
+- Only what fits in an Int has to be representable, so the remainders of earlier speeds may rule out
+  an ordinary one.
+- `to_float` just rounds, so the float of a fraction may be 1.0.
