@@ -18,6 +18,12 @@ pub type Ratio = ratio.Ratio
 pub type Count = ratio.Count
 pub type Positive = ratio.Positive
 
+// Something to play from its start, which stops at its end.
+pub data Recording {
+  // How many steps it has.
+  length: Positive,
+}
+
 pub data Settings {
   // The length of a step in ticks. For 60 steps a second on a millisecond clock, it's
   // Ratio(1000, 60).
@@ -26,6 +32,8 @@ pub data Settings {
   max_steps: Positive,
   // How many steps over the limit may carry over to later frames. The rest are dropped.
   max_backlog: Count = 0,
+  // Without one, the pacer has no position and never ends.
+  recording: Recording? = none,
 } where step.numerator >= 1
 
 // What to do about a reading.
@@ -64,10 +72,15 @@ pub type Pacer {
   rate: Count,
   // How many parts of the next step have elapsed.
   parts: Count,
+  // The position in the recording. It stays at 0 if there's none.
+  playhead: Count,
 }
   claim @parts < @settings.step.numerator * @scale
   claim @rate * @speed.denominator == @settings.step.denominator * @scale * @speed.numerator
   claim @scale <= finest_scale(@settings.step)
+  claim if @settings.recording is some(recording) {
+    @playhead + @backlog + min(@parts, 1) <= recording.length
+  }
 
 // A step's parts have to fit in an Int. So does the rate at normal speed, whatever the speed is
 // now, so that there's always a way back to it.
@@ -87,6 +100,7 @@ pub fn Pacer.new(now: Int, settings: Settings) -> Pacer {
     scale: 1,
     rate: settings.step.denominator,
     parts: 0,
+    playhead: 0,
   }
 }
 
@@ -97,6 +111,13 @@ pub fn Pacer.fraction(self) -> Ratio {
 
   Ratio(@parts, @parts_per_step())
 }
+
+// How many steps into the recording the last frame ended, or none if there's no recording. Steps
+// that are still waiting don't count.
+pub fn Pacer.position(self) -> Count? { @settings.recording.map(_ => @playhead) }
+
+// Whether the position has reached the recording's length.
+pub fn Pacer.is_finished(self) -> Bool { @steps_to_end() == 0 }
 
 // Takes a reading, and issues the steps that are due, up to the limit.
 pub fn Pacer.advance(edit self, now: Int) -> Frame fails Refusal {
@@ -134,7 +155,10 @@ pub fn Pacer.advance(edit self, now: Int) -> Frame fails Refusal {
   steps = min(@backlog, @settings.max_steps)
   excess = @backlog - steps
   @backlog = min(excess, @settings.max_backlog)
-  Frame { steps, dropped: excess - @backlog, fraction: @fraction() }
+  dropped = excess - @backlog
+  if @settings.recording is not none { @playhead += steps + dropped }
+
+  Frame { steps, dropped, fraction: @fraction() }
 }
 
 // Stops counting time from `now`. Steps that came due before then are still issued by `advance`.
@@ -190,6 +214,12 @@ pub fn Pacer.reset_clock(edit self, now: Int) {
 
 fn Pacer.parts_per_step(self) -> Positive { @settings.step.numerator * @scale }
 
+// How far the position is from where the recording stops, or none if nothing will stop.
+fn Pacer.steps_to_end(self) -> Count? {
+  recording = try @settings.recording
+  recording.length - @playhead
+}
+
 // Changes to the coarsest scale that suits both the time that's held and the new speed.
 fn Pacer.rescale(edit self, speed: Ratio) fails Refusal {
   claim @held().equals((old self).held())
@@ -219,7 +249,7 @@ fn Pacer.rescale(edit self, speed: Ratio) fails Refusal {
   self = Pacer { ..self, speed, scale, rate, parts: held.numerator * factors.denominator }
 }
 
-// Adds the time since the last reading to the time that's held.
+// Adds the time since the last reading to the time that's held, up to where the recording stops.
 fn Pacer.accrue(edit self, now: Int) fails Refusal {
   claim succeeds == (old self).can_read(now)
   claim if fails refusal { refusal == (old self).reason_to_refuse(now) }
@@ -235,8 +265,15 @@ fn Pacer.accrue(edit self, now: Int) fails Refusal {
 
   // Two readings are less than 2^64 apart and the rate is below 2^63, so this fits.
   parts = @parts + ticks * @rate
-  @backlog = Int.of(@backlog + parts / @parts_per_step()) else fail :too_many_steps
-  @parts = Int(parts % @parts_per_step())
+  due = @backlog + parts / @parts_per_step()
+  if @steps_to_end() is some(left) and due >= left {
+    @backlog = left
+    @parts = 0
+  } else {
+    @backlog = Int.of(due) else fail :too_many_steps
+    @parts = Int(parts % @parts_per_step())
+  }
+
   @last_reading = now
 }
 

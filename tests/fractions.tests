@@ -33,10 +33,16 @@ pub fn Fraction.over(self, other: Fraction) -> Fraction {
   reduced(@top.mul(other.bottom), @bottom.mul(other.top))
 }
 
+pub fn Fraction.at_most(self, limit: Fraction) -> Fraction {
+  if @top.mul(limit.bottom).checked_sub(limit.top.mul(@bottom)) is none { self } else { limit }
+}
+
 // Rounds down, and returns none if the answer doesn't fit in an Int.
 pub fn Fraction.floor(self) -> Int? { quotient(@top, @bottom).to_integer().to_int() }
 
 expect fraction(1, 6).plus(fraction(1, 3)) == fraction(1, 2)
 expect fraction(1, 2).minus(fraction(1, 3)) == fraction(1, 6)
+expect fraction(2, 3).at_most(fraction(3, 4)) == fraction(2, 3)
+expect fraction(4, 5).at_most(fraction(3, 4)) == fraction(3, 4)
 expect fraction(7, 2).over(fraction(3, 4)).floor() == 4
 expect fraction(Int.max_value()).times(fraction(2)).floor() is none

@@ -1,11 +1,13 @@
 // Compares the pacer with a plain model, which keeps time in ticks, as fractions of any size.
-import pacer { Count, Frame, Pacer, Positive, Ratio, Refusal, Settings }
+import pacer { Count, Frame, Pacer, Positive, Ratio, Recording, Refusal, Settings }
 import ./fractions { Fraction, fraction, lcm, nat }
 
 type Model {
   step: Fraction,
   max_steps: Int,
   max_backlog: Int,
+  recording: Recording?,
+  position: Int?,
   last_reading: Int,
   is_paused: Bool = false,
   speed: Fraction = fraction(1),
@@ -24,6 +26,10 @@ fn Model.answer(edit self, now: Int, call: Call) -> Answer {
     if not @is_paused {
       held = held.plus(fraction(i128(now) - @last_reading).times(@speed))
     }
+  }
+
+  if @recording is some(recording) and @position is some(position) {
+    held = held.at_most(fraction(recording.length - position).times(@step))
   }
 
   due = held.over(@step).floor() else return :refused(:too_many_steps)
@@ -49,6 +55,7 @@ fn Model.issue(edit self, due: Int) -> Answer {
   dropped = max(due - steps - @max_backlog, 0)
   progress = @held.over(@step).minus(fraction(due))
   @held = @held.minus(fraction(steps + dropped).times(@step))
+  @position = @position.map(position => position + steps + dropped)
   :frame(steps, dropped, progress)
 }
 
@@ -83,6 +90,8 @@ fn compare(start: Int, settings: Settings, calls: [(Int, Call)]) {
     step: exact(settings.step),
     max_steps: settings.max_steps,
     max_backlog: settings.max_backlog,
+    recording: settings.recording,
+    position: settings.recording.map(_ => 0),
     last_reading: start,
   }
 
@@ -94,7 +103,9 @@ fn compare(start: Int, settings: Settings, calls: [(Int, Call)]) {
 
     expect fraction(subject.backlog).plus(exact(subject.fraction())).times(model.step) == model.held
     expect subject.is_paused == model.is_paused and exact(subject.speed) == model.speed
-    expect subject.last_reading == model.last_reading
+    expect subject.last_reading == model.last_reading and subject.position() == model.position
+    expect subject.is_finished()
+      == (model.recording is some(recording) and model.position == recording.length)
   }
 }
 
@@ -142,6 +153,41 @@ test "it agrees with the model on numbers of any size" (
   // Most readings would run backwards if they were never sorted.
   if is_in_order { calls.sort_by(((now, _)) => now) }
   compare(start, Settings { step: Ratio(step.0, step.1), max_steps, max_backlog }, calls)
+}
+
+type Short = Int where 1 <= it <= 40
+
+test "it agrees with the model on a short recording" (
+  step: (Several, Several),
+  max_steps: Several,
+  max_backlog: Few,
+  length: Short,
+  actions: List<(Wait, Action, Few, Several)>,
+) {
+  var now = 0, calls = List<(Int, Call)>()
+  for (wait, action, above, below) in actions {
+    now += wait
+    calls.push((now, call_for(action, Ratio(above, below))))
+  }
+
+  recording = Recording { length }
+  compare(0, Settings { step: Ratio(step.0, step.1), max_steps, max_backlog, recording }, calls)
+}
+
+test "it agrees with the model on a recording of any size" (
+  start: Int,
+  step: (Positive, Positive),
+  max_steps: Positive,
+  max_backlog: Count,
+  recording: Recording,
+  actions: List<(Int, Action, Count, Positive)>,
+) {
+  var calls = List<(Int, Call)>()
+  for (now, action, above, below) in actions.sorted_by(action => action.0) {
+    calls.push((now, call_for(action, Ratio(above, below))))
+  }
+
+  compare(start, Settings { step: Ratio(step.0, step.1), max_steps, max_backlog, recording }, calls)
 }
 
 test "it agrees with the model as the remainders of many speeds pile up" {

@@ -1,5 +1,5 @@
 // What README.md shows and promises, from where a user stands.
-import pacer { Count, Frame, Pacer, Positive, Ratio, Refusal, Settings }
+import pacer { Count, Frame, Pacer, Positive, Ratio, Recording, Refusal, Settings }
 import sim
 import tasks
 
@@ -47,12 +47,19 @@ expect "{Refusal.too_many_steps}" == "more steps are due than an Int can count"
 expect "{Refusal.unrepresentable_speed}" == "time can't be counted exactly at that speed"
 
 // Builds settings from numbers that nothing has checked.
-fn panics_on(above: Int = 1, below: Int = 1, max_steps: Int = 1, max_backlog: Int = 0) -> Bool {
+fn panics_on(
+  above: Int = 1,
+  below: Int = 1,
+  max_steps: Int = 1,
+  max_backlog: Int = 0,
+  length: Int = 1,
+) -> Bool {
   sim.allow_panics(1)
   _ = tasks.isolated(() => Settings {
     step: Ratio(above, below),
     max_steps,
     max_backlog,
+    recording: Recording { length },
   }) catch stop {
     return stop.reason is :panic
   }
@@ -71,6 +78,11 @@ test "a number outside its type's range is rejected" {
   expect panics_on(below: each(0, -1))
   expect panics_on(max_steps: 0)
   expect panics_on(max_backlog: -1)
+}
+
+test "a recording with no steps is rejected, but the longest one isn't" {
+  expect panics_on(length: each(0, -1))
+  expect not panics_on(length: Int.max_value())
 }
 
 expect Count.of(0) == 0 and Count.of(-1) is none

@@ -1,0 +1,88 @@
+// Playing a recording. Unless a test says otherwise, a step is 10 ticks and the limit is 5.
+import pacer { Count, Frame, Pacer, Positive, Ratio, Recording, Settings }
+
+const largest = Int.max_value()
+const smallest = Int.min_value()
+
+fn playing(
+  length: Positive,
+  max_backlog: Count = 0,
+  step: Ratio = Ratio(10),
+  start: Int = 0,
+) -> Pacer {
+  Pacer(start, Settings { step, max_steps: 5, max_backlog, recording: Recording { length } })
+}
+
+fn frame(steps: Count, fraction: Ratio, dropped: Count = 0) -> Frame {
+  Frame { steps, dropped, fraction }
+}
+
+test "a pacer without a recording has no position, and never finishes" {
+  var pace = Pacer(0, Settings { step: Ratio(10), max_steps: 5 })
+  expect pace.position() is none and not pace.is_finished()
+  expect pace.advance(1004) == frame(5, Ratio(2, 5), dropped: 95)
+  expect pace.position() is none and not pace.is_finished()
+}
+
+test "a recording plays to its end, and stays there" {
+  var pace = playing(7)
+  expect pace.position() == 0
+  expect pace.advance(34) == frame(3, Ratio(2, 5)) and pace.position() == 3
+  expect pace.advance(69) == frame(3, Ratio(9, 10)) and pace.position() == 6
+  expect not pace.is_finished()
+  expect pace.advance(75) == frame(1, Ratio(0)) and pace.position() == 7
+  expect pace.is_finished() and not pace.is_paused
+  expect pace.advance(500) == frame(0, Ratio(0)) and pace.position() == 7
+}
+
+test "dropped steps move the position, and none is dropped past the end" {
+  var pace = playing(12)
+  expect pace.advance(1000) == frame(5, Ratio(0), dropped: 7)
+  expect pace.position() == 12 and pace.is_finished()
+}
+
+test "waiting steps come out under the limit, and it's only finished after the last" {
+  var pace = playing(12, max_backlog: largest)
+  for (steps, position) in [(5, 5), (5, 10), (2, 12)] {
+    expect not pace.is_finished()
+    expect pace.advance(1000) == frame(steps, Ratio(0)) and pace.position() == position
+  }
+
+  expect pace.is_finished()
+}
+
+test "the position counts the dropped steps but not the waiting ones" {
+  var pace = playing(100, max_backlog: 2)
+  expect pace.advance(104) == frame(5, Ratio(2, 5), dropped: 3)
+  expect pace.position() == 8 and pace.backlog == 2
+}
+
+test "the end may fall between two ticks" {
+  var pace = playing(4, step: Ratio(2, 3))
+  expect pace.advance(2) == frame(3, Ratio(0))
+  expect pace.advance(3) == frame(1, Ratio(0)) and pace.is_finished()
+}
+
+test "a pause past the end holds just the steps that are left" {
+  var pace = playing(3)
+  pace.pause(1004)
+  expect pace.backlog == 3 and pace.fraction() == Ratio(0)
+  expect pace.position() == 0 and not pace.is_finished()
+  expect pace.advance(2000) == frame(3, Ratio(0)) and pace.is_finished()
+}
+
+test "no reading is too far ahead of a recording that stops, but one can still run backwards" {
+  var pace = playing(largest, step: Ratio(1), start: smallest)
+  pace.set_speed(smallest, each(Ratio(1), Ratio(largest)))
+  expect pace.advance(largest) == frame(5, Ratio(0), dropped: largest - 5)
+  expect pace.position() == largest and pace.is_finished()
+  expect pace.advance(0) fails :clock_ran_backwards
+}
+
+test "time past the end leaves no remainder to rule out a speed" {
+  var pace = playing(1, step: Ratio(1))
+  pace.set_speed(0, Ratio(1, 1 << 32))
+  odd_speed = Ratio(1, (1 << 32) + 1)
+  expect pace.set_speed((1 << 32) - 1, odd_speed) fails :unrepresentable_speed
+  expect pace.set_speed((1 << 32) + 1, odd_speed) succeeds
+}
