@@ -18,10 +18,12 @@ pub type Ratio = ratio.Ratio
 pub type Count = ratio.Count
 pub type Positive = ratio.Positive
 
-// Something to play from its start, which stops at its end.
+// Something to play from its start.
 pub data Recording {
   // How many steps it has.
   length: Positive,
+  // Whether it goes back to its start when it reaches its end. Otherwise it stops there.
+  repeats: Bool = false,
 }
 
 pub data Settings {
@@ -44,6 +46,8 @@ pub data Frame {
   dropped: Count,
   // How much of the next step has elapsed. It's less than 1.
   fraction: Ratio,
+  // How many times a repeating recording went back to its start, in dropped steps too.
+  wraps: Count = 0,
 }
 
 // A call that fails with one of these has changed nothing.
@@ -79,7 +83,11 @@ pub type Pacer {
   claim @rate * @speed.denominator == @settings.step.denominator * @scale * @speed.numerator
   claim @scale <= finest_scale(@settings.step)
   claim if @settings.recording is some(recording) {
-    @playhead + @backlog + min(@parts, 1) <= recording.length
+    if recording.repeats {
+      @playhead < recording.length
+    } else {
+      @playhead + @backlog + min(@parts, 1) <= recording.length
+    }
   }
 
 // A step's parts have to fit in an Int. So does the rate at normal speed, whatever the speed is
@@ -116,7 +124,7 @@ pub fn Pacer.fraction(self) -> Ratio {
 // that are still waiting don't count.
 pub fn Pacer.position(self) -> Count? { @settings.recording.map(_ => @playhead) }
 
-// Whether the position has reached the recording's length.
+// Whether the position has reached the recording's length, which it never does on one that repeats.
 pub fn Pacer.is_finished(self) -> Bool { @steps_to_end() == 0 }
 
 // Takes a reading, and issues the steps that are due, up to the limit.
@@ -156,9 +164,9 @@ pub fn Pacer.advance(edit self, now: Int) -> Frame fails Refusal {
   excess = @backlog - steps
   @backlog = min(excess, @settings.max_backlog)
   dropped = excess - @backlog
-  if @settings.recording is not none { @playhead += steps + dropped }
-
-  Frame { steps, dropped, fraction: @fraction() }
+  (playhead, wraps) = move_on(@settings.recording, @playhead, steps + dropped)
+  @playhead = playhead
+  Frame { steps, dropped, fraction: @fraction(), wraps }
 }
 
 // Stops counting time from `now`. Steps that came due before then are still issued by `advance`.
@@ -217,7 +225,16 @@ fn Pacer.parts_per_step(self) -> Positive { @settings.step.numerator * @scale }
 // How far the position is from where the recording stops, or none if nothing will stop.
 fn Pacer.steps_to_end(self) -> Count? {
   recording = try @settings.recording
-  recording.length - @playhead
+  if recording.repeats { none } else { recording.length - @playhead }
+}
+
+// Returns where some steps take the playhead, and how many times it wraps on the way.
+fn move_on(recording: Recording?, playhead: Count, steps: Count) -> (Count, Count) {
+  Recording { length, repeats } = recording else return (0, 0)
+
+  // The sum needn't fit in an Int until it's wrapped.
+  reach = i128(playhead) + steps
+  if repeats { (Int(reach % length), Int(reach / length)) } else { (Int(reach), 0) }
 }
 
 // Changes to the coarsest scale that suits both the time that's held and the new speed.

@@ -15,7 +15,7 @@ type Model {
 }
 
 type Call = advance | pause | resume | set_speed(Ratio) | reset_clock
-type Answer = done | frame(Int, Int, Fraction) | refused(Refusal)
+type Answer = done | frame(Int, Int, Fraction, Int) | refused(Refusal)
 
 fn exact(ratio: Ratio) -> Fraction { fraction(ratio.numerator, ratio.denominator) }
 
@@ -28,7 +28,7 @@ fn Model.answer(edit self, now: Int, call: Call) -> Answer {
     }
   }
 
-  if @recording is some(recording) and @position is some(position) {
+  if @recording is some(recording) and not recording.repeats and @position is some(position) {
     held = held.at_most(fraction(recording.length - position).times(@step))
   }
 
@@ -55,8 +55,22 @@ fn Model.issue(edit self, due: Int) -> Answer {
   dropped = max(due - steps - @max_backlog, 0)
   progress = @held.over(@step).minus(fraction(due))
   @held = @held.minus(fraction(steps + dropped).times(@step))
-  @position = @position.map(position => position + steps + dropped)
-  :frame(steps, dropped, progress)
+  wraps = @move_on(steps + dropped)
+  :frame(steps, dropped, progress, wraps)
+}
+
+// Returns how many times it wrapped.
+fn Model.move_on(edit self, steps: Int) -> Int {
+  recording = @recording else return 0
+  position = @position else panic("a recording has a position")
+  to_end = recording.length - position
+  if not recording.repeats or steps < to_end {
+    @position = position + steps
+    return 0
+  }
+
+  @position = (steps - to_end) % recording.length
+  1 + (steps - to_end) / recording.length
 }
 
 // Cuts a step into the fewest parts that can count the time held, and a tick at this speed and at
@@ -72,8 +86,8 @@ fn can_represent(step: Fraction, held: Fraction, speed: Fraction) -> Bool {
 fn make_call(edit subject: Pacer, now: Int, call: Call) -> Answer {
   match call {
     :advance => {
-      Frame { steps, dropped, fraction: progress } = subject.advance(now)
-      return :frame(steps, dropped, exact(progress))
+      Frame { steps, dropped, fraction: progress, wraps } = subject.advance(now)
+      return :frame(steps, dropped, exact(progress), wraps)
     }
     :pause => subject.pause(now)
     :resume => subject.resume(now)
@@ -162,6 +176,7 @@ test "it agrees with the model on a short recording" (
   max_steps: Several,
   max_backlog: Few,
   length: Short,
+  repeats: Bool,
   actions: List<(Wait, Action, Few, Several)>,
 ) {
   var now = 0, calls = List<(Int, Call)>()
@@ -170,7 +185,7 @@ test "it agrees with the model on a short recording" (
     calls.push((now, call_for(action, Ratio(above, below))))
   }
 
-  recording = Recording { length }
+  recording = Recording { length, repeats }
   compare(0, Settings { step: Ratio(step.0, step.1), max_steps, max_backlog, recording }, calls)
 }
 

@@ -6,15 +6,17 @@ const smallest = Int.min_value()
 
 fn playing(
   length: Positive,
+  repeats: Bool = false,
   max_backlog: Count = 0,
   step: Ratio = Ratio(10),
   start: Int = 0,
 ) -> Pacer {
-  Pacer(start, Settings { step, max_steps: 5, max_backlog, recording: Recording { length } })
+  recording = Recording { length, repeats }
+  Pacer(start, Settings { step, max_steps: 5, max_backlog, recording })
 }
 
-fn frame(steps: Count, fraction: Ratio, dropped: Count = 0) -> Frame {
-  Frame { steps, dropped, fraction }
+fn frame(steps: Count, fraction: Ratio, dropped: Count = 0, wraps: Count = 0) -> Frame {
+  Frame { steps, dropped, fraction, wraps }
 }
 
 test "a pacer without a recording has no position, and never finishes" {
@@ -85,4 +87,32 @@ test "time past the end leaves no remainder to rule out a speed" {
   odd_speed = Ratio(1, (1 << 32) + 1)
   expect pace.set_speed((1 << 32) - 1, odd_speed) fails :unrepresentable_speed
   expect pace.set_speed((1 << 32) + 1, odd_speed) succeeds
+}
+
+test "a repeating recording wraps with no time lost, and counts wraps in dropped steps too" {
+  var pace = playing(4, repeats: true)
+  expect pace.advance(35) == frame(3, Ratio(1, 2)) and pace.position() == 3
+  expect pace.advance(40) == frame(1, Ratio(0), wraps: 1) and pace.position() == 0
+  expect not pace.is_finished()
+  expect pace.advance(173) == frame(5, Ratio(3, 10), dropped: 8, wraps: 3)
+  expect pace.position() == 1
+}
+
+test "waiting steps don't wrap until they come out" {
+  var pace = playing(4, repeats: true, max_backlog: largest)
+  expect pace.advance(130) == frame(5, Ratio(0), wraps: 1) and pace.position() == 1
+  expect pace.advance(130) == frame(5, Ratio(0), wraps: 1) and pace.position() == 2
+  expect pace.advance(130) == frame(3, Ratio(0), wraps: 1) and pace.position() == 1
+}
+
+test "a repeating recording of one step wraps at every step" {
+  var pace = playing(1, repeats: true, step: Ratio(1))
+  expect pace.advance(largest) == frame(5, Ratio(0), dropped: largest - 5, wraps: largest)
+  expect pace.position() == 0 and not pace.is_finished()
+}
+
+test "a reading can be too far ahead of a recording that repeats" {
+  var pace = playing(largest, repeats: true, step: Ratio(1), start: smallest)
+  expect pace.advance(largest) fails :too_many_steps
+  expect pace.position() == 0
 }
