@@ -50,8 +50,21 @@ pub data Frame {
   wraps: Count = 0,
 }
 
+// The time that a seek threw away.
+pub data Discarded {
+  // The whole steps that were due.
+  steps: Count,
+  // How much of the next had elapsed. It's less than 1.
+  fraction: Ratio,
+}
+
 // A call that fails with one of these has changed nothing.
-pub type Refusal = clock_ran_backwards | too_many_steps | unrepresentable_speed
+pub type Refusal =
+  | clock_ran_backwards
+  | too_many_steps
+  | unrepresentable_speed
+  | no_recording
+  | outside_recording
 
 pub Refusal is Shown {
   fn text(self) -> Text {
@@ -59,6 +72,8 @@ pub Refusal is Shown {
       :clock_ran_backwards => "the clock reads less than it did before"
       :too_many_steps => "more steps are due than an Int can count"
       :unrepresentable_speed => "time can't be counted exactly at that speed"
+      :no_recording => "there's no recording to seek in"
+      :outside_recording => "that position is outside the recording"
     }
   }
 }
@@ -120,8 +135,8 @@ pub fn Pacer.fraction(self) -> Ratio {
   Ratio(@parts, @parts_per_step())
 }
 
-// How many steps into the recording the last frame ended, or none if there's no recording. Steps
-// that are still waiting don't count.
+// How many steps into the recording the last frame or seek ended, or none if there's no recording.
+// Steps that are still waiting don't count.
 pub fn Pacer.position(self) -> Count? { @settings.recording.map(_ => @playhead) }
 
 // Whether the position has reached the recording's length, which it never does on one that repeats.
@@ -209,6 +224,20 @@ pub fn Pacer.set_speed(edit self, now: Int, speed: Ratio) fails Refusal {
   next.rescale(speed)
   proof rescaling_adds_up(self, accrued, next, now)
   self = next
+}
+
+// Jumps to a position from 0 to the recording's length, and discards all the time that's held at
+// `now`. If the recording repeats, its length means 0.
+pub fn Pacer.seek(edit self, now: Int, target: Int) -> Discarded fails Refusal {
+  // A bad reading is reported before a bad target, so this works on a copy.
+  var accrued = copy self
+  accrued.accrue(now)
+  recording = @settings.recording else fail :no_recording
+  if not 0 <= target <= recording.length { fail :outside_recording }
+
+  playhead = if recording.repeats and target == recording.length { 0 } else { target }
+  self = Pacer { ..accrued, backlog: 0, parts: 0, playhead }
+  Discarded { steps: accrued.backlog, fraction: accrued.fraction() }
 }
 
 // Carries on from a clock that has been reset or replaced, as if `now` were the same moment as the

@@ -14,8 +14,8 @@ type Model {
   held: Fraction = fraction(0),
 }
 
-type Call = advance | pause | resume | set_speed(Ratio) | reset_clock
-type Answer = done | frame(Int, Int, Fraction, Int) | refused(Refusal)
+type Call = advance | pause | resume | set_speed(Ratio) | seek(Int) | reset_clock
+type Answer = done | frame(Int, Int, Fraction, Int) | discarded(Int, Fraction) | refused(Refusal)
 
 fn exact(ratio: Ratio) -> Fraction { fraction(ratio.numerator, ratio.denominator) }
 
@@ -37,6 +37,12 @@ fn Model.answer(edit self, now: Int, call: Call) -> Answer {
     return :refused(:unrepresentable_speed)
   }
 
+  if call is :seek(target) {
+    recording = @recording else return :refused(:no_recording)
+    if target < 0 or target > recording.length { return :refused(:outside_recording) }
+    @position = if recording.repeats { target % recording.length } else { target }
+  }
+
   @held = held
   @last_reading = now
   match call {
@@ -44,6 +50,10 @@ fn Model.answer(edit self, now: Int, call: Call) -> Answer {
     :pause => @is_paused = true
     :resume => @is_paused = false
     :set_speed(speed) => @speed = exact(speed)
+    :seek(_) => {
+      @held = fraction(0)
+      return :discarded(due, held.over(@step).minus(fraction(due)))
+    }
     :reset_clock => {}
   }
 
@@ -92,6 +102,10 @@ fn make_call(edit subject: Pacer, now: Int, call: Call) -> Answer {
     :pause => subject.pause(now)
     :resume => subject.resume(now)
     :set_speed(speed) => subject.set_speed(now, speed)
+    :seek(target) => {
+      discarded = subject.seek(now, target)
+      return :discarded(discarded.steps, exact(discarded.fraction))
+    }
     :reset_clock => subject.reset_clock(now)
   }
 
@@ -128,14 +142,15 @@ type Several = Int where 1 <= it <= 12
 type Wait = Int where -3 <= it <= 60
 
 // Tests can't generate a Ratio, so an action comes with the two numbers that a speed needs.
-type Action = advance | pause | resume | set_speed | reset_clock
+type Action = advance | pause | resume | set_speed | seek(Int) | reset_clock
 
 table call_for(action: Action, speed: Ratio) -> Call {
-  :advance     | _ => :advance
-  :pause       | _ => :pause
-  :resume      | _ => :resume
-  :set_speed   | _ => :set_speed(speed)
-  :reset_clock | _ => :reset_clock
+  :advance      | _ => :advance
+  :pause        | _ => :pause
+  :resume       | _ => :resume
+  :set_speed    | _ => :set_speed(speed)
+  :seek(target) | _ => :seek(target)
+  :reset_clock  | _ => :reset_clock
 }
 
 test "it agrees with the model in everyday use" (
@@ -171,6 +186,12 @@ test "it agrees with the model on numbers of any size" (
 
 type Short = Int where 1 <= it <= 40
 
+// A target that's drawn freely is seldom in a short recording, so this moves it to one that's
+// inside or just outside.
+fn near(length: Short, call: Call) -> Call {
+  if call is :seek(target) { :seek(target.floor_mod(length + 3) - 1) } else { call }
+}
+
 test "it agrees with the model on a short recording" (
   step: (Several, Several),
   max_steps: Several,
@@ -182,7 +203,7 @@ test "it agrees with the model on a short recording" (
   var now = 0, calls = List<(Int, Call)>()
   for (wait, action, above, below) in actions {
     now += wait
-    calls.push((now, call_for(action, Ratio(above, below))))
+    calls.push((now, near(length, call_for(action, Ratio(above, below)))))
   }
 
   recording = Recording { length, repeats }

@@ -1,5 +1,5 @@
 // Playing a recording. Unless a test says otherwise, a step is 10 ticks and the limit is 5.
-import pacer { Count, Frame, Pacer, Positive, Ratio, Recording, Settings }
+import pacer { Count, Discarded, Frame, Pacer, Positive, Ratio, Recording, Settings }
 
 const largest = Int.max_value()
 const smallest = Int.min_value()
@@ -19,14 +19,21 @@ fn frame(steps: Count, fraction: Ratio, dropped: Count = 0, wraps: Count = 0) ->
   Frame { steps, dropped, fraction, wraps }
 }
 
-test "a pacer without a recording has no position, and never finishes" {
+fn discarded(steps: Count, fraction: Ratio) -> Discarded { Discarded { steps, fraction } }
+
+test "a pacer without a recording has no position, never finishes and can't seek" {
   var pace = Pacer(0, Settings { step: Ratio(10), max_steps: 5 })
   expect pace.position() is none and not pace.is_finished()
   expect pace.advance(1004) == frame(5, Ratio(2, 5), dropped: 95)
   expect pace.position() is none and not pace.is_finished()
+
+  before = pace
+  expect pace.seek(1003, 0) fails :clock_ran_backwards
+  expect pace.seek(1020, 0) fails :no_recording
+  expect pace == before
 }
 
-test "a recording plays to its end, and stays there" {
+test "a recording plays to its end, and stays there until a seek" {
   var pace = playing(7)
   expect pace.position() == 0
   expect pace.advance(34) == frame(3, Ratio(2, 5)) and pace.position() == 3
@@ -35,6 +42,9 @@ test "a recording plays to its end, and stays there" {
   expect pace.advance(75) == frame(1, Ratio(0)) and pace.position() == 7
   expect pace.is_finished() and not pace.is_paused
   expect pace.advance(500) == frame(0, Ratio(0)) and pace.position() == 7
+  expect pace.seek(600, 2) == discarded(0, Ratio(0))
+  expect pace.advance(615) == frame(1, Ratio(1, 2)) and pace.position() == 3
+  expect not pace.is_finished()
 }
 
 test "dropped steps move the position, and none is dropped past the end" {
@@ -96,6 +106,9 @@ test "a repeating recording wraps with no time lost, and counts wraps in dropped
   expect not pace.is_finished()
   expect pace.advance(173) == frame(5, Ratio(3, 10), dropped: 8, wraps: 3)
   expect pace.position() == 1
+
+  // Its length means its start.
+  expect pace.seek(173, 4) == discarded(0, Ratio(3, 10)) and pace.position() == 0
 }
 
 test "waiting steps don't wrap until they come out" {
@@ -114,5 +127,129 @@ test "a repeating recording of one step wraps at every step" {
 test "a reading can be too far ahead of a recording that repeats" {
   var pace = playing(largest, repeats: true, step: Ratio(1), start: smallest)
   expect pace.advance(largest) fails :too_many_steps
+  expect pace.seek(largest, each(0, -1)) fails :too_many_steps
   expect pace.position() == 0
+}
+
+test "the position and a frame's steps may add up to more than an Int holds" {
+  var pace = playing(largest, repeats: true, step: Ratio(1))
+  expect pace.seek(0, largest - 1) == discarded(0, Ratio(0))
+  expect pace.advance(largest) == frame(5, Ratio(0), dropped: largest - 5, wraps: 1)
+  expect pace.position() == largest - 1
+}
+
+test "a seek discards the backlog and the fraction, and leaves a pause as it was" {
+  var pace = playing(1000, max_backlog: largest)
+  expect pace.advance(234) == frame(5, Ratio(2, 5)) and pace.position() == 5
+  expect pace.backlog == 18
+  pace.pause(237)
+  expect pace.seek(300, 6) == discarded(18, Ratio(7, 10))
+  expect pace.advance(400) == frame(0, Ratio(0)) and pace.position() == 6
+  expect pace.is_paused
+  pace.resume(400)
+  expect pace.advance(425) == frame(2, Ratio(1, 2)) and pace.position() == 8
+}
+
+test "seeks go frame by frame during a pause, forwards and back" {
+  var pace = playing(3)
+  pace.pause(0)
+  for at, target in [1, 2, 3, 2, 1, 0] {
+    expect pace.seek(100 * at, target) == discarded(0, Ratio(0))
+    expect pace.position() == target and pace.is_finished() == (target == 3) and pace.is_paused
+  }
+}
+
+test "a seek doesn't report time past the end as discarded" {
+  var pace = playing(7)
+  expect pace.advance(34) == frame(3, Ratio(2, 5))
+  expect pace.seek(1004, 7) == discarded(4, Ratio(0)) and pace.is_finished()
+  expect pace.advance(2004) == frame(0, Ratio(0))
+}
+
+test "a seek outside the recording changes nothing, and a bad reading is reported first" {
+  var pace = playing(7, repeats: each(false, true))
+  expect pace.advance(34) == frame(3, Ratio(2, 5))
+  before = pace
+  expect pace.seek(50, each(8, -1, largest, smallest)) fails :outside_recording
+  expect pace.seek(30, 8) fails :clock_ran_backwards
+  expect pace == before
+  expect pace.advance(40) == frame(1, Ratio(0)) and pace.position() == 4
+}
+
+test "a seek clears the remainders that ruled out a speed" {
+  var pace = playing(100, step: Ratio(1_000_000_000, 60))
+  for now, denominator in [1001, 1003, 1007] { pace.set_speed(now, Ratio(1000, denominator)) }
+  expect pace.set_speed(3, Ratio(1000, 1009)) fails :unrepresentable_speed
+  _ = pace.seek(3, 0)
+  expect pace.speed == Ratio(1000, 1007)
+  expect pace.set_speed(3, Ratio(1000, 1009)) succeeds
+}
+
+test "steps that one pacer issues before a seek are discarded by one that's read less often" {
+  var often = playing(7)
+  often.set_speed(0, Ratio(2, 3))
+  var seldom = copy often
+  expect often.advance(20).steps == 1 and often.advance(45).steps == 2
+  expect often.seek(50, 1) == discarded(0, Ratio(1, 3))
+  expect seldom.seek(50, 1) == discarded(3, Ratio(1, 3))
+  expect often.advance(70) == frame(1, Ratio(1, 3)) and often.position() == 2
+  expect seldom.advance(70) == frame(1, Ratio(1, 3)) and seldom.position() == 2
+}
+
+test "an extra reading makes a seek that's dated before it run backwards" {
+  var often = playing(7), seldom = playing(7)
+  expect often.advance(20) == frame(2, Ratio(0))
+  expect often.seek(15, 0) fails :clock_ran_backwards
+  expect seldom.seek(15, 0) == discarded(1, Ratio(1, 2))
+}
+
+test "an extra reading can save a seek from having too many steps" {
+  var often = playing(7, repeats: true, step: Ratio(1), start: -1)
+  var seldom = copy often
+  expect often.advance(0) == frame(1, Ratio(0))
+  expect often.seek(largest, 0) == discarded(largest, Ratio(0))
+  expect seldom.seek(largest, 0) fails :too_many_steps
+}
+
+type Short = Int where 1 <= it <= 40
+
+// What to do after a wait. A target is taken modulo the number of positions.
+type Control = pause | resume | set_speed(u8) | seek(u8)
+
+// Returns the time that was discarded.
+fn apply(edit pace: Pacer, now: Int, control: Control, length: Positive) -> Discarded {
+  match control {
+    :pause => pace.pause(now)
+    :resume => pace.resume(now)
+    :set_speed(speed) => pace.set_speed(now, Ratio(speed, 60))
+    :seek(target) => return pace.seek(now, target % (length + 1))
+  }
+
+  discarded(0, Ratio(0))
+}
+
+test "reading at every tick or only at the end gives the same replay" (
+  controls: List<(u8, Control)>,
+  length: Short,
+  repeats: Bool,
+) {
+  recording = Recording { length, repeats }
+  settings = Settings { step: Ratio(22, 3), max_steps: largest, recording }
+  var often = Pacer(0, settings), seldom = Pacer(0, settings)
+  var now = 0, often_total = 0, seldom_total = 0
+  for (wait, control) in controls {
+    for _ in 0..wait {
+      now += 1
+      often_total += often.advance(now).steps
+    }
+
+    first = apply(edit often, now, control, length)
+    second = apply(edit seldom, now, control, length)
+    expect first.fraction == second.fraction
+    often_total += first.steps
+    seldom_total += second.steps
+  }
+
+  expect seldom_total + seldom.advance(now).steps == often_total
+  expect seldom.position() == often.position() and seldom.fraction() == often.fraction()
 }
