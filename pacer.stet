@@ -113,6 +113,7 @@ fn finest_scale(step: Ratio) -> Int { Int.max_value() / max(step.numerator, step
 pub fn Pacer.new(now: Int, settings: Settings) -> Pacer {
   claim result.settings == settings and result.last_reading == now and not result.is_paused
   claim result.speed.exact().equals(whole(1)) and result.held().equals(whole(0))
+  claim result.played() == 0
 
   Pacer {
     settings,
@@ -137,10 +138,29 @@ pub fn Pacer.fraction(self) -> Ratio {
 
 // How many steps into the recording the last frame or seek ended, or none if there's no recording.
 // Steps that are still waiting don't count.
-pub fn Pacer.position(self) -> Count? { @settings.recording.map(_ => @playhead) }
+pub fn Pacer.position(self) -> Count? {
+  claim (result is none) == (@settings.recording is none)
+  claim if result is some(position) { position == @played() }
+  claim if @settings.recording is some(recording) {
+    if recording.repeats {
+      @played() < recording.length
+    } else {
+      @held().is_at_most(whole(recording.length - @played()).times(@settings.step.exact()))
+    }
+  }
+
+  @settings.recording.map(_ => @playhead)
+}
 
 // Whether the position has reached the recording's length, which it never does on one that repeats.
-pub fn Pacer.is_finished(self) -> Bool { @steps_to_end() == 0 }
+pub fn Pacer.is_finished(self) -> Bool {
+  claim result == (@settings.recording is some(recording) and @position() == recording.length)
+  claim if result {
+    @settings.stops() and @backlog == 0 and @fraction().numerator == 0
+  }
+
+  @steps_to_end() == 0
+}
 
 // Takes a reading, and issues the steps that are due, up to the limit.
 pub fn Pacer.advance(edit self, now: Int) -> Frame fails Refusal {
@@ -150,6 +170,10 @@ pub fn Pacer.advance(edit self, now: Int) -> Frame fails Refusal {
   claim @speed == old @speed and @is_paused == old @is_paused
   claim if succeeds {
     is_accounted_for(old self, self, now, result.steps + result.dropped)
+  }
+
+  claim if succeeds {
+    has_moved(old self, self, result.steps + result.dropped, result.wraps)
   }
 
   claim if succeeds { result.fraction == @fraction() }
@@ -173,6 +197,9 @@ pub fn Pacer.advance(edit self, now: Int) -> Frame fails Refusal {
     succeeds
   }
 
+  // No reading is too far ahead of a recording that stops.
+  claim if @settings.stops() and now >= old @last_reading { succeeds }
+
   @accrue(now)
 
   steps = min(@backlog, @settings.max_steps)
@@ -190,6 +217,7 @@ pub fn Pacer.pause(edit self, now: Int) fails Refusal {
   claim if fails refusal { refusal == (old self).reason_to_refuse(now) }
   claim if succeeds { @is_paused and @speed == old @speed } else { identical(self, old self) }
   claim if succeeds { is_accounted_for(old self, self, now, released: 0) }
+  claim @position() == (old self).position()
 
   @accrue(now)
   @is_paused = true
@@ -201,6 +229,7 @@ pub fn Pacer.resume(edit self, now: Int) fails Refusal {
   claim if fails refusal { refusal == (old self).reason_to_refuse(now) }
   claim if succeeds { not @is_paused and @speed == old @speed } else { identical(self, old self) }
   claim if succeeds { is_accounted_for(old self, self, now, released: 0) }
+  claim @position() == (old self).position()
 
   @accrue(now)
   @is_paused = false
@@ -215,6 +244,7 @@ pub fn Pacer.set_speed(edit self, now: Int, speed: Ratio) fails Refusal {
   claim if fails refusal { refusal == (old self).reason_to_refuse(now) }
   claim if succeeds { @speed == speed and @is_paused == old @is_paused }
   claim if succeeds { is_accounted_for(old self, self, now, released: 0) }
+  claim @position() == (old self).position()
 
   // Either call may be refused, so they work on a copy.
   var next = self
@@ -229,6 +259,21 @@ pub fn Pacer.set_speed(edit self, now: Int, speed: Ratio) fails Refusal {
 // Jumps to a position from 0 to the recording's length, and discards all the time that's held at
 // `now`. If the recording repeats, its length means 0.
 pub fn Pacer.seek(edit self, now: Int, target: Int) -> Discarded fails Refusal {
+  claim succeeds == ((old self).can_read(now) and @settings.has_position(target))
+  claim if fails refusal { refusal == (old self).reason_to_refuse_seek(now) }
+  claim if fails { identical(self, old self) }
+  claim @settings == old @settings and @speed == old @speed and @is_paused == old @is_paused
+  claim if succeeds {
+    @last_reading == now and @played() == @settings.landing_for(target)
+  }
+
+  claim if succeeds {
+    @backlog == 0 and @fraction().numerator == 0 and @held().equals(whole(0))
+  }
+
+  claim if succeeds { result.time(@settings.step).equals((old self).held_at(now)) }
+  claim if succeeds { result.fraction.numerator < result.fraction.denominator }
+
   // A bad reading is reported before a bad target, so this works on a copy.
   var accrued = copy self
   accrued.accrue(now)
@@ -236,6 +281,7 @@ pub fn Pacer.seek(edit self, now: Int, target: Int) -> Discarded fails Refusal {
   if not 0 <= target <= recording.length { fail :outside_recording }
 
   playhead = if recording.repeats and target == recording.length { 0 } else { target }
+  proof discarding_adds_up(self, accrued, now)
   self = Pacer { ..accrued, backlog: 0, parts: 0, playhead }
   Discarded { steps: accrued.backlog, fraction: accrued.fraction() }
 }
@@ -259,6 +305,10 @@ fn Pacer.steps_to_end(self) -> Count? {
 
 // Returns where some steps take the playhead, and how many times it wraps on the way.
 fn move_on(recording: Recording?, playhead: Count, steps: Count) -> (Count, Count) {
+  proved require if recording is some(Recording { length, repeats }) {
+    if repeats { playhead < length } else { playhead + steps <= length }
+  }
+
   Recording { length, repeats } = recording else return (0, 0)
 
   // The sum needn't fit in an Int until it's wrapped.
@@ -338,15 +388,53 @@ pub spec fn Pacer.earned_by(self, now: Int) -> Exact {
   whole(if @is_paused { 0 } else { now - @last_reading }).times(@speed.exact())
 }
 
+// The time that would be held at `now`.
+pub spec fn Pacer.held_at(self, now: Int) -> Exact {
+  @settings.cut_at_end(@held().plus(@earned_by(now)), start: @played())
+}
+
+// The position, if there's a recording.
+pub spec fn Pacer.played(self) -> Int { @playhead }
+
+pub spec fn Settings.stops(self) -> Bool { @recording is some(recording) and not recording.repeats }
+
+// What's left of a time that runs from the position `start`, without any past a stopping
+// recording's end.
+pub spec fn Settings.cut_at_end(self, time: Exact, start: Int) -> Exact {
+  if @recording is some(recording) and not recording.repeats {
+    return time.at_most(whole(recording.length - start).times(@step.exact()))
+  }
+
+  time
+}
+
+// Whether a seek may go to `target`.
+pub spec fn Settings.has_position(self, target: Int) -> Bool {
+  @recording is some(recording) and 0 <= target <= recording.length
+}
+
+// The position after a seek to `target`.
+pub spec fn Settings.landing_for(self, target: Int) -> Int {
+  if @recording is some(recording) and recording.repeats {
+    target % recording.length
+  } else {
+    target
+  }
+}
+
+pub spec fn Discarded.time(self, step: Ratio) -> Exact {
+  whole(@steps).plus(@fraction.exact()).times(step.exact())
+}
+
 // Whether a reading isn't earlier than the last, and leaves fewer than 2^63 steps due.
 pub spec fn Pacer.can_read(self, now: Int) -> Bool {
   too_long = whole(1 << 63).times(@settings.step.exact())
-  now >= @last_reading and @held().plus(@earned_by(now)).is_less_than(too_long)
+  now >= @last_reading and @held_at(now).is_less_than(too_long)
 }
 
 // Whether a speed can be represented along with the time that would be held at `now`.
 pub spec fn Pacer.can_represent(self, now: Int, speed: Ratio) -> Bool {
-  is_representable(@settings.step, @held().plus(@earned_by(now)), speed)
+  is_representable(@settings.step, @held_at(now), speed)
 }
 
 // The rule for speeds, as README.md gives it. If any common denominator fits, so does the least.
@@ -378,11 +466,23 @@ pub spec fn Pacer.reason_to_refuse(self, now: Int) -> Refusal {
   if @can_read(now) { :unrepresentable_speed } else { :too_many_steps }
 }
 
-// Whether a call took the reading `now`, and all the time that was held or earned is either still
-// held or among the `released` steps, which were issued or dropped.
+pub spec fn Pacer.reason_to_refuse_seek(self, now: Int) -> Refusal {
+  if not @can_read(now) { return @reason_to_refuse(now) }
+  if @settings.recording is none { :no_recording } else { :outside_recording }
+}
+
+// Whether the position has gone on by `steps`, less the length for each wrap.
+pub spec fn has_moved(before: Pacer, after: Pacer, steps: Int, wraps: Int) -> Bool {
+  recording = before.settings.recording else return wraps == 0
+  after.played() == before.played() + steps - wraps * recording.length
+    and (recording.repeats or wraps == 0)
+}
+
+// Whether a call took the reading `now`, and all the time that counts by then is either still held
+// or among the `released` steps, which were issued or dropped.
 pub spec fn is_accounted_for(before: Pacer, after: Pacer, now: Int, released: Int) -> Bool {
   paid = whole(released).times(before.settings.step.exact())
   after.last_reading == now
     and after.settings == before.settings
-    and after.held().plus(paid).equals(before.held().plus(before.earned_by(now)))
+    and after.held().plus(paid).equals(before.held_at(now))
 }

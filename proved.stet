@@ -6,22 +6,73 @@ must not panic
 
 import ./exact { Exact, whole }
 import ./pacer {
-  Count, Pacer, Positive, Ratio, Refusal, Settings, fits, is_accounted_for, is_on_scale,
+  Count, Discarded, Pacer, Positive, Ratio, Refusal, Settings, fits, has_moved, is_accounted_for,
+  is_on_scale,
 }
 import ./ratio
 
 part proofs/scales, proofs/sessions
 
-pub type Call = advance | pause | resume | set_speed(Ratio) | reset_clock
+pub type Call = advance | pause | resume | set_speed(Ratio) | seek(Int) | reset_clock
 pub data Event { now: Int, call: Call }
 
-// The time that a pacer holds, plus that of the steps that it has issued or dropped so far.
-spec fn accounted(subject: Pacer, released: Int) -> Exact {
-  subject.held().plus(whole(released).times(subject.settings.step.exact()))
+// A record of a session since its last seek, or its start, which is kept without asking the pacer.
+spec data Timeline {
+  settings: Settings,
+  // The position that it began at.
+  start: Int,
+  // The unpaused time up to `reading`, scaled by the speed then in force. It ignores the end.
+  time: Exact,
+  reading: Int,
+  is_paused: Bool,
+  speed: Exact,
 }
 
-// Makes any calls at all, and carries on past those that are refused. Beside the pacer, it keeps
-// its own record of the clock, the pauses and the speeds.
+spec fn first_timeline(now: Int, settings: Settings) -> Timeline {
+  Timeline { settings, start: 0, time: whole(0), reading: now, is_paused: false, speed: whole(1) }
+}
+
+spec fn Timeline.time_at(self, now: Int) -> Exact {
+  @time.plus(whole(if @is_paused { 0 } else { now - @reading }).times(@speed))
+}
+
+// The time up to `now`, less any past a stopping recording's end.
+spec fn Timeline.counted_by(self, now: Int) -> Exact { @settings.cut_at_end(@time_at(now), @start) }
+
+// Records a call that was accepted. `last` is the reading before it, which only a reset looks at.
+spec fn Timeline.after(self, event: Event, last: Int) -> Timeline {
+  later = Timeline { ..self, time: @time_at(event.now), reading: event.now }
+  match event.call {
+    :advance => self
+    :pause => Timeline { ..later, is_paused: true }
+    :resume => Timeline { ..later, is_paused: false }
+    :set_speed(speed) => Timeline { ..later, speed: speed.exact() }
+    :seek(target) => Timeline { ..later, start: @settings.landing_for(target), time: whole(0) }
+    :reset_clock => Timeline { ..later, time: @time_at(last) }
+  }
+}
+
+// The steps that frames have issued or dropped since the last seek, and the wraps that they report.
+spec data Tally { released: Int = 0, wraps: Int = 0 }
+
+spec fn Tally.after(self, event: Event, outcome: Outcome) -> Tally {
+  if event.call is :seek(_) { return Tally {} }
+  Tally { released: @released + outcome.released, wraps: @wraps + outcome.wraps }
+}
+
+// A time, plus that of some whole steps.
+spec fn with_steps(time: Exact, steps: Int, settings: Settings) -> Exact {
+  time.plus(whole(steps).times(settings.step.exact()))
+}
+
+// The time that a pacer holds, plus that of the steps that it has issued or dropped.
+spec fn accounted(subject: Pacer, released: Int) -> Exact {
+  with_steps(subject.held(), released, subject.settings)
+}
+
+// Makes any calls at all, and carries on past those that are refused. The time that counts is then
+// the time that's held, plus what was issued, dropped or discarded. The position is the last seek's
+// target, or 0, plus the steps issued and dropped since, less the length for each wrap.
 pub fn all_time_is_accounted_for(
   start: Int,
   settings: Settings,
@@ -30,36 +81,53 @@ pub fn all_time_is_accounted_for(
   claim result
 
   var subject = Pacer(start, settings)
-  spec var last = start, is_paused = false, speed = subject.speed
-  spec var scaled_time = whole(0), released = 0
+  spec var last = start, line = first_timeline(start, settings), tally = Tally {}
+
+  // Up to the last seek: the time that counted, and the time that was issued, dropped or discarded.
+  spec var counted = whole(0), spent = whole(0)
+  proof starts_to_follow(subject, line)
   for event in events {
-    invariant subject.settings == settings and subject.last_reading == last
-    invariant subject.is_paused == is_paused and subject.speed == speed
-    invariant accounted(subject, released).equals(scaled_time)
+    invariant line.settings == settings and subject.last_reading == last
+    invariant follows(subject, line, tally)
+    invariant spent.equals(counted)
 
     spec before = subject
-    steps = make_call(edit subject, event) catch _ { continue }
-    if event.call is not :reset_clock {
-      spec earned = whole(if is_paused { 0 } else { event.now - last }).times(speed.exact())
-      proof carry_forward(before, subject, event.now, released, steps, scaled_time)
-      spec scaled_time = scaled_time.plus(earned)
+    outcome = make_call(edit subject, event) catch _ { continue }
+    proof keeps_following(before, subject, line, tally, event, outcome)
+    if outcome.discarded is some(discarded) {
+      spec reported = with_steps(discarded.time(settings.step), tally.released, settings)
+      proof discards_the_rest(before, line, tally, event.now, discarded)
+      proof exact.add_equals(spent, counted, reported, line.counted_by(event.now))
+      spec spent = spent.plus(reported)
+      spec counted = counted.plus(line.counted_by(event.now))
     }
 
-    spec released += steps
+    spec line = line.after(event, last)
+    spec tally = tally.after(event, outcome)
     spec last = event.now
-    spec is_paused = event.call is :pause or (is_paused and event.call is not :resume)
-    spec speed = if event.call is :set_speed(chosen) { chosen } else { speed }
   }
 
-  proof_only(accounted(subject, released).equals(scaled_time))
+  spec since_seek = accounted(subject, tally.released)
+  proof exact.add_equals(spent, counted, since_seek, line.counted_by(last))
+  spec time_adds_up = spent.plus(since_seek).equals(counted.plus(line.counted_by(last)))
+  spec position_adds_up = if settings.recording is some(recording) {
+    subject.position() is some(position)
+      and position == line.start + tally.released - tally.wraps * recording.length
+  } else {
+    subject.position() is none and tally.wraps == 0
+  }
+
+  proof_only(time_adds_up and position_adds_up)
 }
 
 pub type Entry = extra_reading(Int) | shared(Event)
 
 // Two pacers get the same calls, but one is also read in between, and both carry on past those that
-// are refused. If they end on the same reading, they have the same fraction, and the same total of
-// steps issued, dropped and waiting. Until the limit bites, an `advance` leaves none dropped or
-// waiting. The two early returns are the only ways for them to part.
+// are refused. Each seek discards the same fraction from both. If they end on the same reading,
+// they have the same fraction, and the same total of steps issued, dropped, discarded and waiting.
+// If as many are waiting in each, they have the same position too. Until the limit bites, an
+// `advance` leaves none dropped or waiting. The two early returns are the only ways for them to
+// part.
 pub fn extra_readings_change_nothing(
   start: Int,
   settings: Settings,
@@ -69,9 +137,13 @@ pub fn extra_readings_change_nothing(
 
   var often = Pacer(start, settings), seldom = Pacer(start, settings)
   spec var often_total = 0, seldom_total = 0
-  proof start_level(often, 0, seldom, 0)
+  spec var line = first_timeline(start, settings), often_tally = Tally {}, seldom_tally = Tally {}
+  proof starts_to_follow(often, line)
+  proof starts_to_follow(seldom, line)
   for entry in entries {
-    invariant keeps_pace(often, often_total, seldom, seldom_total)
+    invariant follows(often, line, often_tally)
+    invariant follows(seldom, line, seldom_tally)
+    invariant often_total - often_tally.released == seldom_total - seldom_tally.released
 
     event = match entry {
       :extra_reading(now) => Event { now, call: :advance }
@@ -88,29 +160,46 @@ pub fn extra_readings_change_nothing(
     first = attempt(edit often, event)
     second = if entry is :shared(_) { attempt(edit seldom, event) } else { Outcome {} }
 
-    // Only one of them has paused, resumed or changed speed. That's because the other couldn't take
-    // the reading, and never because it couldn't represent the speed.
+    // Only one of them has paused, resumed, changed speed or made a seek. That's because the other
+    // couldn't take the reading, and never because of the speed or the target.
     if event.call is not :advance and (first.refusal is none) != (second.refusal is none) {
-      proof agree_on_speeds(often_before, often_total, seldom_before, seldom_total, event)
-      return proof_only((first.refusal else second.refusal) != :unrepresentable_speed)
+      proof agree_on_speeds(often_before, often_tally, seldom_before, seldom_tally, line, event)
+      refusal = first.refusal else second.refusal
+      return proof_only(refusal == :clock_ran_backwards or refusal == :too_many_steps)
     }
 
-    proof both_move_on(
-      often_before, often, often_total, first.released, seldom_before, seldom, seldom_total,
-      second.released,
-    )
+    if first.discarded is some(one) and second.discarded is some(other) {
+      proof discard_alike(
+        often_before, often_tally, one, seldom_before, seldom_tally, other, line, event.now,
+      )
+      if one.fraction != other.fraction { return proof_only(false) }
+      spec often_total += one.steps
+      spec seldom_total += other.steps
+    }
+
     spec often_total += first.released
     spec seldom_total += second.released
+    if entry is :shared(_) and second.refusal is none {
+      proof keeps_following(seldom_before, seldom, line, seldom_tally, event, second)
+      spec seldom_tally = seldom_tally.after(event, second)
+    }
+
+    if first.refusal is none {
+      proof keeps_following(often_before, often, line, often_tally, event, first)
+      spec often_tally = often_tally.after(event, first)
+      prove line.after(event, often_before.last_reading)
+        == line.after(event, seldom_before.last_reading)
+      spec line = line.after(event, often_before.last_reading)
+    }
   }
 
+  if often.last_reading != seldom.last_reading { return proof_only(true) }
+
+  proof level_pacers_agree(often, often_tally, seldom, seldom_tally, line)
   spec same_steps = often_total + often.backlog == seldom_total + seldom.backlog
   spec same_fraction = often.fraction().exact().equals(seldom.fraction().exact())
-  spec is_level = often.last_reading == seldom.last_reading
-  proof if is_level {
-    same_time_same_steps(often, often_total, seldom, seldom_total)
-  }
-
-  proof_only(if is_level { same_steps and same_fraction } else { true })
+  spec same_position = often.position() == seldom.position()
+  proof_only(same_steps and same_fraction and (same_position or often.backlog != seldom.backlog))
 }
 
 // If all of a session's speeds can be written over one denominator, then whether a speed fits on
@@ -133,7 +222,7 @@ pub fn speeds_from_one_scale_never_pile_up(
     invariant subject.settings == settings and keeps_to_scale(scale, subject)
 
     spec before = subject
-    steps = make_call(edit subject, event) catch refusal {
+    outcome = make_call(edit subject, event) catch refusal {
       if refusal is :unrepresentable_speed and event.call is :set_speed(speed) {
         proof accepts_what_fits(scale, before, event.now, speed)
         spec refused_what_fits = refused_what_fits or fits(scale, settings.step, speed)
@@ -142,8 +231,10 @@ pub fn speeds_from_one_scale_never_pile_up(
       continue
     }
 
-    proof if event.call is not :reset_clock {
-      stays_on_scale(scale, before, subject, event.now, steps)
+    proof if event.call is :seek(_) {
+      nothing_is_on_scale(scale, settings.step, subject.held())
+    } else if event.call is not :reset_clock {
+      stays_on_scale(scale, before, subject, event.now, outcome.released)
     }
   }
 
@@ -165,10 +256,10 @@ pub proof fn one_denominator_is_one_scale(n: Count, scale: Positive, step: Ratio
 // doesn't use the rule for speeds, so it shows that the rule asks for no more than it needs to.
 pub fn no_speed_is_refused_needlessly(edit subject: Pacer, now: Int, other: Pacer) {
   proved require subject.can_read(now), other.settings == subject.settings
-  proved require subject.held().plus(subject.earned_by(now)).equals(other.held())
+  proved require subject.held_at(now).equals(other.held())
   claim succeeds
 
-  spec time = subject.held().plus(subject.earned_by(now))
+  spec time = subject.held_at(now)
   proof pacer.represents_its_own_speed(other)
   proof pacer.same_speeds(other.settings.step, time, other.held(), 0, other.speed)
   subject.set_speed(now, other.speed)
@@ -183,40 +274,70 @@ pub fn normal_speed_is_always_open(edit subject: Pacer, n: Positive) {
   subject.set_speed(subject.last_reading, Ratio(n, n))
 }
 
-data Outcome { released: Int = 0, refusal: Refusal? = none }
+// Whatever remainders have piled up, a seek leaves a pacer as open to speeds as a new one.
+pub fn a_seek_clears_the_way_for_speeds(
+  edit subject: Pacer,
+  now: Int,
+  target: Int,
+  speed: Ratio,
+) -> Bool {
+  claim result
+
+  var fresh = Pacer(now, subject.settings)
+  _ = subject.seek(now, target) catch _ { return true }
+  proof same_speeds_when_empty(subject, fresh, speed)
+  event = Event { now, call: :set_speed(speed) }
+  attempt(edit subject, event).refusal == attempt(edit fresh, event).refusal
+}
+
+// `released` is how many steps were issued or dropped.
+data Outcome {
+  released: Int = 0,
+  wraps: Int = 0,
+  discarded: Discarded? = none,
+  refusal: Refusal? = none,
+}
 
 fn attempt(edit subject: Pacer, event: Event) -> Outcome {
-  released = make_call(edit subject, event) catch refusal { return Outcome { refusal } }
-  Outcome { released }
+  make_call(edit subject, event) catch refusal { Outcome { refusal } }
 }
 
 spec fn accepts(subject: Pacer, event: Event) -> Bool {
   match event.call {
     :advance | :pause | :resume => subject.can_read(event.now)
     :set_speed(speed) => subject.can_read(event.now) and subject.can_represent(event.now, speed)
+    :seek(target) => subject.can_read(event.now) and subject.settings.has_position(target)
     :reset_clock => true
   }
 }
 
-// Returns how many steps were issued or dropped.
-fn make_call(edit subject: Pacer, event: Event) -> Int {
+fn make_call(edit subject: Pacer, event: Event) -> Outcome {
   claim succeeds == accepts(old subject, event)
-  claim if fails refusal { refusal == (old subject).reason_to_refuse(event.now) }
+  claim if fails refusal {
+    refusal
+      == if event.call is :seek(_) {
+        (old subject).reason_to_refuse_seek(event.now)
+      } else {
+        (old subject).reason_to_refuse(event.now)
+      }
+  }
+
   claim if fails { identical(subject, old subject) }
-  claim if succeeds and event.call is not :reset_clock {
-    is_accounted_for(old subject, subject, event.now, result)
+  claim if succeeds {
+    result.refusal is none and has_taken(old subject, subject, event, result)
   }
 
   match event.call {
     :advance => {
       frame = subject.advance(event.now)
-      return frame.steps + frame.dropped
+      return Outcome { released: frame.steps + frame.dropped, wraps: frame.wraps }
     }
     :pause => subject.pause(event.now)
     :resume => subject.resume(event.now)
     :set_speed(speed) => subject.set_speed(event.now, speed)
+    :seek(target) => return Outcome { discarded: subject.seek(event.now, target) }
     :reset_clock => subject.reset_clock(event.now)
   }
 
-  0
+  Outcome {}
 }

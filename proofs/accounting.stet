@@ -3,18 +3,52 @@ part of pacer
 
 spec fn Pacer.parts_held(self) -> Int { @backlog * @settings.step.numerator * @scale + @parts }
 
+// The parts that would be held at `now` if nothing stopped.
+spec fn Pacer.parts_by(self, now: Int) -> Int {
+  @parts_held() + (if @is_paused { 0 } else { now - @last_reading }) * @rate
+}
+
+// The parts that would be held at `now`.
+spec fn Pacer.parts_at(self, now: Int) -> Int {
+  if @settings.recording is some(recording) and not recording.repeats {
+    return min(@parts_by(now), (recording.length - @playhead) * @settings.step.numerator * @scale)
+  }
+
+  @parts_by(now)
+}
+
 proof fn accruing_adds_up(before: Pacer, after: Pacer, now: Int) {
-  spec ticks = if before.is_paused { 0 } else { now - before.last_reading }
-
   require after.settings == before.settings, after.scale == before.scale, after.last_reading == now
-  require after.parts_held() == before.parts_held() + ticks * before.rate
-
+  require after.parts_held() == before.parts_at(now)
   claim is_accounted_for(before, after, now, released: 0)
 
-  spec total = before.held().plus(before.earned_by(now))
-  prove total.top == after.held().top * before.speed.denominator
-  prove after.held().equals(total)
-  paying_nothing(after.held(), before.settings.step.exact())
+  spec step = before.settings.step.exact()
+  if before.settings.recording is some(recording) and not recording.repeats {
+    compares_in_parts(before, now, recording.length - before.playhead)
+  }
+
+  if before.parts_at(now) == before.parts_by(now) {
+    spec total = before.held().plus(before.earned_by(now))
+    prove total.top == after.held().top * before.speed.denominator
+    prove after.held().equals(total)
+  }
+
+  prove after.held().equals(before.held_at(now))
+  paying_nothing(after.held(), step)
+  exact.transitive(after.held().plus(whole(0).times(step)), after.held(), before.held_at(now))
+}
+
+proof fn discarding_adds_up(before: Pacer, accrued: Pacer, now: Int) {
+  spec step = before.settings.step.exact()
+  spec discarded = whole(accrued.backlog).plus(accrued.fraction().exact()).times(step)
+
+  require is_accounted_for(before, accrued, now, released: 0)
+
+  claim discarded.equals(before.held_at(now))
+
+  paying_nothing(accrued.held(), step)
+  exact.transitive(accrued.held(), accrued.held().plus(whole(0).times(step)), before.held_at(now))
+  exact.transitive(discarded, accrued.held(), before.held_at(now))
 }
 
 proof fn rescaling_adds_up(before: Pacer, accrued: Pacer, after: Pacer, now: Int) {
@@ -33,17 +67,28 @@ proof fn paying_nothing(time: Exact, step: Exact) {
 }
 
 internal proof fn readable_in_parts(start: Pacer, now: Int) {
-  spec step = start.settings.step
-  spec ticks = if start.is_paused { 0 } else { now - start.last_reading }
-  spec parts = start.parts_held() + ticks * start.rate
+  spec too_many = (1 << 63) * start.settings.step.numerator * start.scale
 
   require now >= start.last_reading
 
-  claim start.can_read(now) == (parts < (1 << 63) * step.numerator * start.scale)
+  claim start.can_read(now) == (start.settings.stops() or start.parts_by(now) < too_many)
+
+  compares_in_parts(start, now, 1 << 63)
+  if start.settings.recording is some(recording) and not recording.repeats {
+    compares_in_parts(start, now, recording.length - start.playhead)
+  }
+}
+
+proof fn compares_in_parts(start: Pacer, now: Int, steps: Int) {
+  spec step = start.settings.step
+  spec total = start.held().plus(start.earned_by(now))
+
+  claim total.is_less_than(whole(steps).times(step.exact()))
+    == (start.parts_by(now) < steps * step.numerator * start.scale)
 
   scaling_keeps_order(
-    parts,
-    (1 << 63) * step.numerator * start.scale,
+    start.parts_by(now),
+    steps * step.numerator * start.scale,
     start.speed.denominator * step.denominator,
   )
 }

@@ -8,11 +8,10 @@ spec fn keeps_to_scale(scale: Int, subject: Pacer) -> Bool {
 
 proof fn earns_on_scale(scale: Int, subject: Pacer, now: Int) {
   spec step = subject.settings.step
-  spec total = subject.held().plus(subject.earned_by(now))
 
   require keeps_to_scale(scale, subject)
 
-  claim is_on_scale(scale, step, total)
+  claim is_on_scale(scale, step, subject.held_at(now))
 
   spec ticks = if subject.is_paused { 0 } else { now - subject.last_reading }
   spec per_tick = scale * step.denominator * subject.speed.numerator / subject.speed.denominator
@@ -22,6 +21,20 @@ proof fn earns_on_scale(scale: Int, subject: Pacer, now: Int) {
     subject.earned_by(now),
     ticks * per_tick,
   )
+
+  // A recording's end is a whole number of steps away.
+  if subject.settings.recording is some(recording) {
+    spec left = recording.length - subject.played()
+    exact.whole_if_equal(
+      whole(scale * step.denominator).times(whole(left).times(step.exact())),
+      scale * left * step.numerator,
+    )
+  }
+}
+
+proof fn nothing_is_on_scale(scale: Int, step: Ratio, time: Exact) {
+  require time.equals(whole(0))
+  claim is_on_scale(scale, step, time)
 }
 
 proof fn stays_on_scale(scale: Int, before: Pacer, after: Pacer, now: Int, released: Int) {
@@ -30,8 +43,7 @@ proof fn stays_on_scale(scale: Int, before: Pacer, after: Pacer, now: Int, relea
 
   // The time that's earned is on the scale, and so are the whole steps that are taken from it.
   earns_on_scale(scale, before, now)
-  spec total = before.held().plus(before.earned_by(now))
-  pacer.same_scales(scale, before.settings.step, total, after.held(), released)
+  pacer.same_scales(scale, before.settings.step, before.held_at(now), after.held(), released)
 }
 
 proof fn accepts_what_fits(scale: Int, subject: Pacer, now: Int, speed: Ratio) {

@@ -1,30 +1,127 @@
 // How the claims about single calls add up over a session.
 part of proved
 
-proof fn carry_forward(
-  before: Pacer,
-  after: Pacer,
-  now: Int,
-  earlier: Int,
-  released: Int,
-  total: Exact,
-) {
-  require is_accounted_for(before, after, now, released)
-  require accounted(before, earlier).equals(total)
-  claim accounted(after, earlier + released).equals(total.plus(before.earned_by(now)))
+// What the claims about a call say of one that was accepted.
+spec fn has_taken(before: Pacer, after: Pacer, event: Event, outcome: Outcome) -> Bool {
+  is_paused = event.call is :pause or (before.is_paused and event.call is not :resume)
+  speed = if event.call is :set_speed(chosen) { chosen } else { before.speed }
+  has_moved_on = match event.call {
+    :seek(target) => outcome.discarded is some(discarded)
+      and discarded.time(before.settings.step).equals(before.held_at(event.now))
+      and discarded.fraction.numerator < discarded.fraction.denominator
+      and after.held().equals(whole(0))
+      and after.played() == before.settings.landing_for(target)
+    :reset_clock => after.held() == before.held() and after.played() == before.played()
+    else => is_accounted_for(before, after, event.now, outcome.released)
+      and has_moved(before, after, outcome.released, outcome.wraps)
+  }
 
-  spec step = before.settings.step.exact()
-  spec earned = before.earned_by(now)
-  spec paid = whole(earlier).times(step)
-  spec left = accounted(after, earlier + released)
-  spec middle = before.held().plus(earned).plus(paid)
-  split_payment(after.held(), released, earlier, step)
-  exact.add_to_both(accounted(after, released), before.held().plus(earned), paid)
-  exact.transitive(left, accounted(after, released).plus(paid), middle)
-  exact.swap_terms(before.held(), earned, paid)
+  has_moved_on
+    and after.settings == before.settings
+    and after.last_reading == event.now
+    and after.is_paused == is_paused
+    and after.speed == speed
+    and (event.call is :reset_clock or event.now >= before.last_reading)
+    and (event.call is :advance or (outcome.released == 0 and outcome.wraps == 0))
+    and (event.call is :seek(_) or outcome.discarded is none)
+}
 
-  // After the swap, the first two terms are the old total.
-  exact.add_to_both(accounted(before, earlier), total, earned)
+// Whether a pacer and the tally of its frames agree with a timeline.
+spec fn follows(subject: Pacer, line: Timeline, tally: Tally) -> Bool {
+  subject.settings == line.settings
+    and subject.is_paused == line.is_paused
+    and subject.speed.exact() == line.speed
+    and line.time.bottom > 0
+    and is_placed(subject, line.start, tally)
+    and accounted(subject, tally.released).equals(line.counted_by(subject.last_reading))
+}
+
+spec fn is_placed(subject: Pacer, start: Int, tally: Tally) -> Bool {
+  recording = subject.settings.recording else return tally.wraps == 0
+  subject.played() == start + tally.released - tally.wraps * recording.length
+    and (recording.repeats or tally.wraps == 0)
+}
+
+proof fn starts_to_follow(subject: Pacer, line: Timeline) {
+  require subject.settings == line.settings, subject.is_paused == line.is_paused
+  require subject.speed.exact() == line.speed, subject.last_reading == line.reading
+  require subject.played() == line.start, subject.held().equals(whole(0)), line.time == whole(0)
+  claim follows(subject, line, Tally {})
+
+  prove subject.position() is none or subject.position() is not none
+  prove accounted(subject, 0).top == 0
+  prove line.time_at(line.reading).top == 0
+  prove line.counted_by(line.reading).top == 0
+}
+
+// A pacer that follows a timeline would still agree with it at any later reading.
+proof fn looks_ahead(subject: Pacer, line: Timeline, tally: Tally, now: Int) {
+  spec settings = line.settings
+
+  require follows(subject, line, tally), now >= subject.last_reading
+
+  claim with_steps(subject.held_at(now), tally.released, settings).equals(line.counted_by(now))
+
+  spec last = subject.last_reading
+  spec earned = subject.earned_by(now)
+  spec uncut = with_steps(subject.held().plus(earned), tally.released, settings)
+  spec so_far = line.counted_by(last)
+  time_adds_up(line, last, now)
+  exact.swap_terms(subject.held(), earned, whole(tally.released).times(settings.step.exact()))
+  exact.add_to_both(accounted(subject, tally.released), so_far, earned)
+  prove uncut.equals(so_far.plus(earned))
+  if settings.recording is some(recording) and not recording.repeats {
+    spec step = settings.step.exact()
+    spec end = whole(recording.length - line.start).times(step)
+    spec ahead = with_steps(subject.held_at(now), tally.released, settings)
+    shift_limit(
+      subject.held().plus(earned),
+      recording.length - subject.played(),
+      tally.released,
+      step,
+    )
+    prove ahead.equals(uncut.at_most(end))
+    exact.limit_both(uncut, so_far.plus(earned), end)
+    exact.transitive(ahead, uncut.at_most(end), so_far.plus(earned).at_most(end))
+    exact.limit_twice(line.time_at(last), earned, end)
+    exact.transitive(
+      ahead,
+      so_far.plus(earned).at_most(end),
+      line.time_at(last).plus(earned).at_most(end),
+    )
+    exact.limit_both(line.time_at(last).plus(earned), line.time_at(now), end)
+    exact.transitive(
+      ahead,
+      line.time_at(last).plus(earned).at_most(end),
+      line.time_at(now).at_most(end),
+    )
+  } else {
+    exact.transitive(uncut, so_far.plus(earned), line.time_at(now))
+  }
+}
+
+proof fn time_adds_up(line: Timeline, last: Int, now: Int) {
+  spec ticks = if line.is_paused { 0 } else { now - last }
+
+  require line.time.bottom > 0, line.speed.bottom > 0
+
+  claim line.time_at(last).plus(whole(ticks).times(line.speed)).equals(line.time_at(now))
+
+  split_payment(line.time, if line.is_paused { 0 } else { last - line.reading }, ticks, line.speed)
+}
+
+proof fn shift_limit(time: Exact, limit: Int, shift: Int, unit: Exact) {
+  spec paid = whole(shift).times(unit)
+
+  require time.bottom > 0, unit.bottom > 0
+
+  claim time.at_most(whole(limit).times(unit))
+    .plus(paid)
+    .equals(time.plus(paid).at_most(whole(limit + shift).times(unit)))
+
+  pacer.scaling_keeps_order(time.top * unit.bottom, limit * unit.top * time.bottom, unit.bottom)
+  prove time.is_less_than(whole(limit).times(unit))
+    == time.plus(paid).is_less_than(whole(limit + shift).times(unit))
 }
 
 proof fn split_payment(time: Exact, first: Int, second: Int, unit: Exact) {
@@ -33,155 +130,129 @@ proof fn split_payment(time: Exact, first: Int, second: Int, unit: Exact) {
     .equals(time.plus(whole(first).times(unit)).plus(whole(second).times(unit)))
 }
 
-// Whether `behind` would account for the same time as `ahead` if it took the same last reading.
-spec fn would_draw_level(ahead: Pacer, ahead_total: Int, behind: Pacer, behind_total: Int) -> Bool {
-  caught_up = accounted(behind, behind_total).plus(behind.earned_by(ahead.last_reading))
-  ahead.settings == behind.settings and accounted(ahead, ahead_total).equals(caught_up)
-}
-
-spec fn keeps_pace(ahead: Pacer, ahead_total: Int, behind: Pacer, behind_total: Int) -> Bool {
-  ahead.speed == behind.speed
-    and ahead.is_paused == behind.is_paused
-    and would_draw_level(ahead, ahead_total, behind, behind_total)
-}
-
-proof fn start_level(a: Pacer, a_total: Int, b: Pacer, b_total: Int) {
-  require a.settings == b.settings, a.last_reading == b.last_reading
-  require accounted(a, a_total).equals(accounted(b, b_total))
-  claim would_draw_level(a, a_total, b, b_total)
-
-  spec time = accounted(b, b_total)
-  prove time.equals(time.plus(b.earned_by(a.last_reading)))
-}
-
-proof fn run_ahead(
+proof fn carry_forward(
   before: Pacer,
   after: Pacer,
-  earlier: Int,
-  released: Int,
-  behind: Pacer,
-  behind_total: Int,
-) {
-  require keeps_pace(before, earlier, behind, behind_total)
-  require is_accounted_for(before, after, after.last_reading, released)
-  claim would_draw_level(after, earlier + released, behind, behind_total)
-
-  spec now = after.last_reading
-  level_at(before, earlier, behind, behind_total, now)
-  carry_forward(before, after, now, earlier, released, accounted(before, earlier))
-}
-
-proof fn catch_up(
-  ahead: Pacer,
-  ahead_total: Int,
-  before: Pacer,
-  after: Pacer,
-  earlier: Int,
+  line: Timeline,
+  tally: Tally,
+  now: Int,
   released: Int,
 ) {
-  require would_draw_level(ahead, ahead_total, before, earlier)
-  require is_accounted_for(before, after, ahead.last_reading, released)
-  claim would_draw_level(ahead, ahead_total, after, earlier + released)
+  require follows(before, line, tally), now >= before.last_reading
+  require is_accounted_for(before, after, now, released)
+  claim accounted(after, tally.released + released).equals(line.counted_by(now))
 
-  spec time = accounted(before, earlier)
-  carry_forward(before, after, ahead.last_reading, earlier, released, time)
-  start_level(ahead, ahead_total, after, earlier + released)
+  spec step = before.settings.step.exact()
+  spec paid = whole(tally.released).times(step)
+  spec left = accounted(after, tally.released + released)
+  looks_ahead(before, line, tally, now)
+  split_payment(after.held(), released, tally.released, step)
+  exact.add_to_both(accounted(after, released), before.held_at(now), paid)
+  exact.transitive(left, accounted(after, released).plus(paid), before.held_at(now).plus(paid))
+  exact.transitive(left, before.held_at(now).plus(paid), line.counted_by(now))
 }
 
-proof fn either_way_round(a: Pacer, a_total: Int, b: Pacer, b_total: Int) {
-  require keeps_pace(a, a_total, b, b_total)
-  claim keeps_pace(b, b_total, a, a_total)
+// A timeline that begins again from what another had at `last` counts the same time there.
+proof fn carry_over(time: Exact, line: Timeline, last: Int, next: Timeline) {
+  require time.equals(line.counted_by(last)),
+    line.time.bottom > 0,
+    line.speed.bottom > 0,
+    next.speed.bottom > 0
+  require next.settings == line.settings, next.start == line.start, next.time == line.time_at(last)
+  claim time.equals(next.counted_by(next.reading))
 
-  level_at(a, a_total, b, b_total, b.last_reading)
-  spec time = accounted(b, b_total)
-  prove time.equals(time.plus(b.earned_by(b.last_reading)))
-}
+  prove next.time.equals(next.time_at(next.reading))
 
-// Pacers that keep pace would account for the same time at any reading.
-proof fn level_at(a: Pacer, a_total: Int, b: Pacer, b_total: Int, now: Int) {
-  require keeps_pace(a, a_total, b, b_total)
-  claim accounted(a, a_total)
-    .plus(a.earned_by(now))
-    .equals(accounted(b, b_total).plus(b.earned_by(now)))
-
-  spec time = accounted(b, b_total)
-  spec so_far = time.plus(b.earned_by(a.last_reading))
-  spec first = if b.is_paused { 0 } else { a.last_reading - b.last_reading }
-  spec second = if b.is_paused { 0 } else { now - a.last_reading }
-  exact.add_to_both(accounted(a, a_total), so_far, a.earned_by(now))
-  split_payment(time, first, second, b.speed.exact())
-  exact.transitive(
-    accounted(a, a_total).plus(a.earned_by(now)),
-    so_far.plus(a.earned_by(now)),
-    time.plus(b.earned_by(now)),
-  )
-}
-
-// Each pacer has taken the reading or been left as it was, or else both were reset while level or
-// paused.
-proof fn both_move_on(
-  a: Pacer,
-  next_a: Pacer,
-  a_total: Int,
-  a_released: Int,
-  b: Pacer,
-  next_b: Pacer,
-  b_total: Int,
-  b_released: Int,
-) {
-  spec a_moved = is_accounted_for(a, next_a, next_a.last_reading, a_released)
-  spec b_moved = is_accounted_for(b, next_b, next_b.last_reading, b_released)
-  spec a_stayed = a_released == 0 and identical(a, next_a)
-  spec b_stayed = b_released == 0 and identical(b, next_b)
-  spec are_level = next_a.last_reading == next_b.last_reading
-  spec were_reset = (a.last_reading == b.last_reading or a.is_paused)
-    and are_level
-    and next_a.settings == a.settings
-    and next_b.settings == b.settings
-    and accounted(next_a, a_total + a_released) == accounted(a, a_total)
-    and accounted(next_b, b_total + b_released) == accounted(b, b_total)
-
-  require keeps_pace(a, a_total, b, b_total)
-  require next_a.speed == next_b.speed, next_a.is_paused == next_b.is_paused
-  require (a_moved and b_moved and are_level)
-    or (a_moved and b_stayed)
-    or (a_stayed and b_moved)
-    or (a_stayed and b_stayed)
-    or were_reset
-
-  claim keeps_pace(next_a, a_total + a_released, next_b, b_total + b_released)
-
-  if a_moved and b_moved and are_level {
-    run_ahead(a, next_a, a_total, a_released, b, b_total)
-    catch_up(next_a, a_total + a_released, b, next_b, b_total, b_released)
-  } else if a_moved and b_stayed {
-    run_ahead(a, next_a, a_total, a_released, b, b_total)
-  } else if a_stayed and b_moved {
-    run_ahead(b, next_b, b_total, b_released, a, a_total)
-    either_way_round(next_b, b_total + b_released, a, a_total)
-  } else if were_reset {
-    spec time = accounted(b, b_total)
-    exact.transitive(accounted(a, a_total), time.plus(b.earned_by(a.last_reading)), time)
-    start_level(next_a, a_total + a_released, next_b, b_total + b_released)
+  if line.settings.recording is some(recording) and not recording.repeats {
+    spec end = whole(recording.length - line.start).times(line.settings.step.exact())
+    exact.limit_both(next.time, next.time_at(next.reading), end)
   }
+
+  exact.transitive(time, line.counted_by(last), next.counted_by(next.reading))
+}
+
+proof fn keeps_following(
+  before: Pacer,
+  after: Pacer,
+  line: Timeline,
+  tally: Tally,
+  event: Event,
+  outcome: Outcome,
+) {
+  spec next = line.after(event, before.last_reading)
+
+  require follows(before, line, tally), has_taken(before, after, event, outcome)
+
+  claim follows(after, next, tally.after(event, outcome))
+
+  if event.call is :seek(_) {
+    starts_to_follow(after, next)
+  } else if event.call is :reset_clock {
+    carry_over(accounted(after, tally.released), line, before.last_reading, next)
+  } else if event.call is :advance {
+    carry_forward(before, after, line, tally, event.now, outcome.released)
+  } else {
+    carry_forward(before, after, line, tally, event.now, 0)
+    carry_over(accounted(after, tally.released), line, event.now, next)
+  }
+}
+
+proof fn discards_the_rest(
+  subject: Pacer,
+  line: Timeline,
+  tally: Tally,
+  now: Int,
+  discarded: Discarded,
+) {
+  spec settings = line.settings
+  spec time = discarded.time(settings.step)
+
+  require follows(subject, line, tally),
+    now >= subject.last_reading,
+    time.equals(subject.held_at(now))
+
+  claim with_steps(time, tally.released, settings).equals(line.counted_by(now))
+
+  spec paid = whole(tally.released).times(settings.step.exact())
+  looks_ahead(subject, line, tally, now)
+  exact.add_to_both(time, subject.held_at(now), paid)
+  exact.transitive(time.plus(paid), subject.held_at(now).plus(paid), line.counted_by(now))
 }
 
 // At any reading, the times that they'd hold differ by whole steps, which suit every scale.
-proof fn agree_on_speeds(a: Pacer, a_total: Int, b: Pacer, b_total: Int, event: Event) {
-  require keeps_pace(a, a_total, b, b_total)
-  claim if event.call is :set_speed(speed) {
-    a.can_represent(event.now, speed) == b.can_represent(event.now, speed)
+proof fn agree_on_speeds(
+  a: Pacer,
+  a_tally: Tally,
+  b: Pacer,
+  b_tally: Tally,
+  line: Timeline,
+  event: Event,
+) {
+  spec now = event.now
+
+  require follows(a, line, a_tally), follows(b, line, b_tally)
+
+  claim if event.call is :set_speed(speed) and now >= max(a.last_reading, b.last_reading) {
+    a.can_represent(now, speed) == b.can_represent(now, speed)
   }
 
-  if event.call is :set_speed(speed) {
-    spec step = a.settings.step
-    spec a_held = a.held().plus(a.earned_by(event.now))
-    spec b_held = b.held().plus(b.earned_by(event.now))
-    level_at(a, a_total, b, b_total, event.now)
-    exact.swap_terms(a.held(), a.earned_by(event.now), whole(a_total).times(step.exact()))
-    exact.swap_terms(b.held(), b.earned_by(event.now), whole(b_total).times(step.exact()))
-    move_payment(a_held, a_total, b_held, b_total, step.exact())
-    pacer.same_speeds(step, a_held, b_held, b_total - a_total, speed)
+  if event.call is :set_speed(speed) and now >= max(a.last_reading, b.last_reading) {
+    spec step = line.settings.step
+    looks_ahead(a, line, a_tally, now)
+    looks_ahead(b, line, b_tally, now)
+    exact.transitive(
+      with_steps(a.held_at(now), a_tally.released, line.settings),
+      line.counted_by(now),
+      with_steps(b.held_at(now), b_tally.released, line.settings),
+    )
+    move_payment(a.held_at(now), a_tally.released, b.held_at(now), b_tally.released, step.exact())
+    pacer.same_speeds(
+      step,
+      a.held_at(now),
+      b.held_at(now),
+      b_tally.released - a_tally.released,
+      speed,
+    )
   }
 }
 
@@ -191,34 +262,126 @@ proof fn move_payment(a: Exact, m: Int, b: Exact, n: Int, unit: Exact) {
   claim a.equals(b.plus(whole(n - m).times(unit)))
 }
 
-// There's only one way to split a time into whole steps and a fraction that's less than 1.
-proof fn same_time_same_steps(a: Pacer, a_total: Int, b: Pacer, b_total: Int) {
-  require a.last_reading == b.last_reading, would_draw_level(a, a_total, b, b_total)
-  claim a_total + a.backlog == b_total + b.backlog
-  claim a.fraction().exact().equals(b.fraction().exact())
+proof fn same_speeds_when_empty(a: Pacer, b: Pacer, speed: Ratio) {
+  spec now = a.last_reading
 
-  spec step = a.settings.step.exact()
-  spec a_steps = whole(a_total + a.backlog).plus(a.fraction().exact())
-  spec b_steps = whole(b_total + b.backlog).plus(b.fraction().exact())
-  spec time = accounted(b, b_total)
-  exact.transitive(accounted(a, a_total), time.plus(b.earned_by(a.last_reading)), time)
+  require a.settings == b.settings, b.last_reading == now
+  require a.held().equals(whole(0)), b.held().equals(whole(0))
 
-  // Write both times as a number of steps, and then divide by the step.
-  in_steps(a, a_total)
-  in_steps(b, b_total)
-  exact.transitive(a_steps.times(step), accounted(a, a_total), accounted(b, b_total))
-  exact.cancel(a_steps, b_steps, step)
-  exact.one_whole_part(
-    a_total + a.backlog,
-    a.fraction().exact(),
-    b_total + b.backlog,
-    b.fraction().exact(),
+  claim a.can_read(now) and b.can_read(now)
+  claim a.can_represent(now, speed) == b.can_represent(now, speed)
+
+  prove a.held_at(now).top == 0 and b.held_at(now).top == 0
+  pacer.same_speeds(a.settings.step, a.held_at(now), b.held_at(now), 0, speed)
+}
+
+proof fn discard_alike(
+  a: Pacer,
+  a_tally: Tally,
+  from_a: Discarded,
+  b: Pacer,
+  b_tally: Tally,
+  from_b: Discarded,
+  line: Timeline,
+  now: Int,
+) {
+  spec step = line.settings.step
+
+  require follows(a, line, a_tally), now >= a.last_reading, from_a.time(step).equals(a.held_at(now))
+  require follows(b, line, b_tally), now >= b.last_reading, from_b.time(step).equals(b.held_at(now))
+  require from_a.fraction.numerator < from_a.fraction.denominator
+  require from_b.fraction.numerator < from_b.fraction.denominator
+
+  claim a_tally.released + from_a.steps == b_tally.released + from_b.steps
+  claim from_a.fraction == from_b.fraction
+
+  discards_the_rest(a, line, a_tally, now, from_a)
+  discards_the_rest(b, line, b_tally, now, from_b)
+  in_steps(
+    from_a.time(step),
+    from_a.steps,
+    from_a.fraction.exact(),
+    a_tally.released,
+    step.exact(),
+    line.counted_by(now),
+  )
+  in_steps(
+    from_b.time(step),
+    from_b.steps,
+    from_b.fraction.exact(),
+    b_tally.released,
+    step.exact(),
+    line.counted_by(now),
+  )
+  same_time_same_steps(
+    a_tally.released + from_a.steps,
+    from_a.fraction,
+    b_tally.released + from_b.steps,
+    from_b.fraction,
+    step,
+    line.counted_by(now),
   )
 }
 
-proof fn in_steps(subject: Pacer, total: Int) {
-  spec step = subject.settings.step.exact()
-  spec fraction = subject.fraction().exact()
+proof fn level_pacers_agree(a: Pacer, a_tally: Tally, b: Pacer, b_tally: Tally, line: Timeline) {
+  require follows(a, line, a_tally), follows(b, line, b_tally), a.last_reading == b.last_reading
+  claim a_tally.released + a.backlog == b_tally.released + b.backlog
+  claim a.fraction() == b.fraction()
+  claim if a.backlog == b.backlog { a.position() == b.position() }
 
-  claim accounted(subject, total).equals(whole(total + subject.backlog).plus(fraction).times(step))
+  spec step = line.settings.step
+  spec time = line.counted_by(a.last_reading)
+  in_steps(a.held(), a.backlog, a.fraction().exact(), a_tally.released, step.exact(), time)
+  in_steps(b.held(), b.backlog, b.fraction().exact(), b_tally.released, step.exact(), time)
+  same_time_same_steps(
+    a_tally.released + a.backlog,
+    a.fraction(),
+    b_tally.released + b.backlog,
+    b.fraction(),
+    step,
+    time,
+  )
+  if line.settings.recording is some(recording) and recording.repeats and a.backlog == b.backlog {
+    prove a.played() < recording.length and b.played() < recording.length
+    prove a.played() - b.played() == (b_tally.wraps - a_tally.wraps) * recording.length
+    prove a_tally.wraps == b_tally.wraps
+  }
+}
+
+// Writes a total, which is a time plus some released steps, as a number of steps.
+proof fn in_steps(
+  time: Exact,
+  steps: Int,
+  fraction: Exact,
+  released: Int,
+  step: Exact,
+  total: Exact,
+) {
+  spec paid = whole(released).times(step)
+
+  require time.equals(whole(steps).plus(fraction).times(step)), fraction.bottom > 0, step.bottom > 0
+  require time.plus(paid).equals(total)
+
+  claim whole(released + steps).plus(fraction).times(step).equals(total)
+
+  spec split = whole(steps).plus(fraction).times(step)
+  exact.add_to_both(time, split, paid)
+  exact.transitive(split.plus(paid), time.plus(paid), total)
+  exact.transitive(whole(released + steps).plus(fraction).times(step), split.plus(paid), total)
+}
+
+// There's only one way to split a time into whole steps and a fraction that's less than 1.
+proof fn same_time_same_steps(m: Int, a: Ratio, n: Int, b: Ratio, step: Ratio, time: Exact) {
+  spec a_steps = whole(m).plus(a.exact())
+  spec b_steps = whole(n).plus(b.exact())
+
+  require a.numerator < a.denominator, b.numerator < b.denominator, step.numerator > 0
+  require a_steps.times(step.exact()).equals(time), b_steps.times(step.exact()).equals(time)
+
+  claim m == n and a == b
+
+  exact.transitive(a_steps.times(step.exact()), time, b_steps.times(step.exact()))
+  exact.cancel(a_steps, b_steps, step.exact())
+  exact.one_whole_part(m, a.exact(), n, b.exact())
+  ratio.equal_values_are_equal_ratios(a, b)
 }

@@ -131,11 +131,5 @@ proof fn same_speeds_once_accrued(before: Pacer, after: Pacer, now: Int, speed: 
   claim before.can_represent(now, speed)
     == is_representable(after.settings.step, after.held(), speed)
 
-  same_speeds(
-    before.settings.step,
-    before.held().plus(before.earned_by(now)),
-    after.held(),
-    0,
-    speed,
-  )
+  same_speeds(before.settings.step, before.held_at(now), after.held(), 0, speed)
 }
