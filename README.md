@@ -31,19 +31,77 @@ In each frame, call `advance`, simulate `frame.steps` steps, and draw `frame.fra
 the way between your last two states. [demo/main.stet](demo/main.stet) does that on the real clock.
 The fraction is always less than 1, but its float is rounded, and can be 1.0.
 
+## Playing a recording
+Give the settings a `Recording`, with its `length` in steps, and `repeats: true` if it shouldn't stop
+at its end. This viewer, which is [demo/viewer.stet](demo/viewer.stet), draws at the position plus the
+fraction:
+
+```stet
+import local/pacer { Pacer, Ratio, Recording, Settings }
+
+// Where a ball was at the start, and after each of 6 steps.
+const columns = [0.0, 12.0, 20.0, 24.0, 20.0, 12.0, 0.0]
+
+fn milliseconds() -> Int { Clock.monotonic_micros() / 1000 }
+
+// Draws at the position plus the fraction.
+fn draw(position: Int, fraction: Ratio) {
+  var x = columns[position]
+
+  // At the end there's no next column, and the fraction is 0.
+  if fraction != Ratio(0) { x += (columns[position + 1] - x) * fraction.to_float() }
+
+  track = "{" ".repeat(x.to_int_clamped(0, 24))}o".pad_end(25)
+  Console.print("|{track}| {position} + {fraction}")
+}
+
+fn play_to_end(edit pace: Pacer) {
+  while not pace.is_finished() {
+    _ = Timer.sleep(75ms)
+    frame = pace.advance(milliseconds())
+    draw(pace.position() else panic("it has a recording"), frame.fraction)
+  }
+}
+
+fn main() {
+  recording = Recording { length: columns.size - 1 }
+  var pace = Pacer(milliseconds(), Settings { step: Ratio(100), max_steps: 5, recording })
+  play_to_end(edit pace)
+
+  Console.print("The last two steps again, at half speed")
+  _ = pace.seek(milliseconds(), 4)
+  pace.set_speed(milliseconds(), Ratio(1, 2))
+  play_to_end(edit pace)
+}
+```
+
+- **The position** starts at 0. A frame moves it on by the steps issued and dropped, and not by those
+  still waiting. The dropped steps are the oldest, so a frame's steps end at the position.
+- **If it stops,** time counts up to the moment that the last step comes due. After that it counts for
+  nothing, the fraction is 0, and no reading is too far ahead. Waiting steps still come out under the
+  limit. Finishing doesn't pause it, so it plays on after a seek.
+- **If it repeats,** the position wraps to 0 on reaching the length, with no time lost. `frame.wraps`
+  says how many times, counting dropped steps too. It never finishes.
+- **A seek** goes to any position from 0 to the length, which means 0 if it repeats. It counts the time
+  up to its reading, and then discards all that's held, so there's no backlog and the fraction is 0. It
+  leaves the speed and the pause as they were. Discarded steps never move the position or wrap.
+
 ## Calls
 | Call | What it does |
 |-|-|
 | `Pacer(now, settings)` | Starts counting from `now`, unpaused and at normal speed. |
-| `advance(now)` | Returns a `Frame`: the `steps` to simulate, the steps just `dropped`, and the `fraction` of the next. |
+| `advance(now)` | Returns a `Frame`: the `steps` to simulate, the steps just `dropped`, the `fraction` of the next, and a recording's `wraps`. |
 | `pause(now)`, `resume(now)` | Stops or starts counting time at `now`. Doing either twice is harmless. |
 | `set_speed(now, speed)` | Scales the time after `now` by a `Ratio`, from zero up. A paused pacer stays paused. |
+| `seek(now, target)` | Jumps to a position. Returns the time that it `Discarded`, as whole `steps` and a `fraction` of one. |
 | `reset_clock(now)` | Carries on from a clock that was reset, as if `now` were the moment of the last reading. |
 | `backlog`, `fraction()` | The time that's held: whole steps that are due, and part of the next. |
+| `position()` | How many steps into the recording it is, or none if there's no recording. |
+| `is_finished()` | Whether the position equals the recording's length. |
 | `settings`, `last_reading`, `is_paused`, `speed` | Can be read. |
 
-Only `advance` issues or drops steps. The other calls hold the time up to their reading, so steps that
-came due before a pause are still issued during it.
+Only `advance` issues or drops steps. `pause`, `resume` and `set_speed` hold the time up to their
+reading, so steps that came due before a pause are still issued during it.
 
 `Ratio(numerator, denominator = 1)` is an exact fraction in lowest terms, and you can read both
 fields. It takes a `Count` (0 or more) and a `Positive` (1 or more). A number outside its type's range
@@ -56,22 +114,25 @@ is a mistake that panics, as is a step of zero, so check numbers from outside wi
 | `step` | The length of a step in ticks, as a `Ratio` above zero. |
 | `max_steps` | The catch-up limit: the most steps in one frame. |
 | `max_backlog` | How many steps over the limit may carry over to later frames. The default is 0, which suits a game. To lose nothing, as in a replay, use `Int.max_value()`. |
+| `recording` | A `Recording` to play, whose `length` is a `Positive`. The default is none. |
 
 Only whole steps are dropped, so the limit never moves the fraction. The time that was dropped is
 `frame.dropped` times `step`.
 
 ## Refusals
-`advance`, `pause`, `resume` and `set_speed` can fail with a `Refusal`, and then nothing has changed.
-If several apply, you get the first in this table.
+`advance`, `pause`, `resume`, `set_speed` and `seek` can fail with a `Refusal`, and then nothing has
+changed. If several apply, you get the first in this table.
 
 | Refusal | When | What to do |
 |-|-|-|
 | `clock_ran_backwards` | The reading is less than the last one. | Skip the frame and let the clock catch up, or call `reset_clock`. |
 | `too_many_steps` | 2^63 or more steps would be due. | Advance in stages, or call `reset_clock` to skip the gap. |
 | `unrepresentable_speed` | Counting exactly would need numbers too large for an Int. | Keep the speed that you have, or choose a simpler one. |
+| `no_recording` | It's a seek, and the pacer has no recording. | Start a pacer that has one. |
+| `outside_recording` | A seek's target is below 0 or above the length. | Choose a target from 0 to the length. |
 
-A `pause`, `resume` or `set_speed` that's refused hasn't happened, so don't just skip it. If its
-reading ran backwards, as an input event's timestamp can, make the call again at `last_reading`.
+A `pause`, `resume`, `set_speed` or `seek` that's refused hasn't happened, so don't just skip it. If
+its reading ran backwards, as an input event's timestamp can, make the call again at `last_reading`.
 
 The exact rule for speeds is this. Let the step be a/b in lowest terms, and let N be the least common
 denominator of b×speed and b×(the ticks held). The speed is refused if a×N, b×N or b×N×speed doesn't
@@ -80,7 +141,8 @@ fit in an Int.
 Each speed can leave a remainder in the time that's held, and running at normal speed doesn't clear
 it. At 60 steps a second on a nanosecond clock, four unrelated denominators near 1000 can be enough
 for a fifth to be refused. **Take all your speeds from one scale,** such as `Ratio(n, 1000)`, and N
-never grows past it. Normal speed can always be represented.
+never grows past it. Normal speed can always be represented. A seek clears the remainders, and so does
+reaching the end of a recording that stops.
 
 ## What's proved
 For every setting, reading and speed:
