@@ -145,17 +145,23 @@ never grows past it. Normal speed can always be represented. A seek clears the r
 reaching the end of a recording that stops.
 
 ## What's proved
-For every setting, reading and speed:
-- Over any series of calls, unpaused time, scaled by the speed then in force, equals the steps issued
-  plus the time held plus the time dropped. Paused time adds nothing.
+For every setting, recording, reading, speed and target:
+- Over any series of calls, unpaused time, scaled by the speed then in force, less any past a stopping
+  recording's end, equals the steps issued plus the time held, dropped and discarded by seeks. Paused
+  time adds nothing.
+- The position is always the last seek's target, or 0, plus the steps issued and dropped since, less
+  the length for each wrap. It's below the length on a repeating recording. One that stops never wraps,
+  and its position plus the time held never passes the length. It's finished exactly when the position
+  equals the length.
 - Two pacers that get the same calls, one with extra readings in between, agree whenever they have
-  the same `last_reading`: on the fraction, and on the total of steps issued, waiting and dropped. So
-  once both have accepted an `advance` at the same reading, they've issued the same steps, unless the
-  limit dropped some or is holding some back. They also agree on which speeds can be represented.
-  This goes on holding after refused calls, and stops in just two cases, where an extra reading can
-  matter:
-  - It decides whether a `pause`, `resume` or `set_speed` can take its reading. One that's dated
-    before the extra reading now runs backwards, and one with 2^63 steps due may now have fewer.
+  the same `last_reading`: on the fraction, and on the total of steps issued, waiting, dropped and
+  discarded. If they have the same backlog, they agree on the position too. So once both have accepted
+  an `advance` at the same reading, they have the same position and the same total of steps issued and
+  discarded, unless the limit dropped some or is holding some back. Each seek discards the same
+  fraction from both, and they agree on which speeds can be represented. This goes on holding after
+  refused calls, and stops in just two cases, where an extra reading can matter:
+  - It decides whether a `pause`, `resume`, `set_speed` or `seek` can take its reading. One that's
+    dated before the extra reading now runs backwards, and one with 2^63 steps due may now have fewer.
   - It leaves them with different last readings at a `reset_clock` while they're unpaused. A reset
     forgets the time since the last reading.
 - A frame has at most `max_steps`, and leaves at most `max_backlog`. No step is put off unless the
@@ -166,12 +172,17 @@ For every setting, reading and speed:
 - A `Ratio` has the value that you gave it, in lowest terms, and two are `==` exactly when their
   values are equal.
 - A refused call changes nothing. `advance`, `pause`, `resume` and a change to normal speed are
-  refused exactly when the reading runs backwards or leaves 2^63 or more steps due.
+  refused exactly when the reading runs backwards or leaves 2^63 or more steps due. A recording that
+  stops never has that many due.
 - Any other speed is refused for those reasons, or by the exact rule above, and never otherwise.
   That rule asks for no more than a `Pacer`'s fields need: if any pacer with your settings could hold
   the same time at that speed, yours accepts it.
 - Speeds from one scale never pile up. If each is `Ratio(n, D)` for the same D, one for which a×D,
   b×D and b×n fit in an Int is never an `unrepresentable_speed`, however long the session.
+- A seek is refused for its reading just as a pause is, and otherwise only if there's no recording or
+  the target is outside it. One that's accepted reports exactly the time held at its reading, holds
+  none afterward, and leaves the speed and the pause alone. At that reading, the pacer accepts just the
+  speeds that a new one would.
 - The `Refusal` is the first in the table that applies.
 - `reset_clock` changes nothing but the last reading.
 - You can't get stuck. At the last reading, `advance` and a change to normal speed always succeed.
@@ -186,7 +197,7 @@ They rely on the standard library's claims, such as those of `gcd`.
   mistake panics.
 
 ## What's only tested
-- The example above, and the demo.
+- The examples above, and the demo.
 - How a `Refusal` or a `Ratio` prints, and how a `Ratio` converts to a float.
 
 The tests include a comparison with a plain model on fractions of any size, for small and huge numbers.
