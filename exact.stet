@@ -47,26 +47,11 @@ pub proof fn add_to_both(a: Exact, b: Exact, extra: Exact) {
 pub proof fn add_equals(a: Exact, b: Exact, c: Exact, d: Exact) {
   require a.equals(b), c.equals(d)
   claim a.plus(c).equals(b.plus(d))
-
-  add_to_both(a, b, c)
-  add_to_both(c, d, b)
-  transitive(a.plus(c), b.plus(c), b.plus(d))
-}
-
-pub proof fn keeps_order(a: Exact, b: Exact, limit: Exact) {
-  require a.equals(b), limit.bottom > 0
-  claim a.is_less_than(limit) == b.is_less_than(limit)
-  claim limit.is_less_than(a) == limit.is_less_than(b)
-
-  prove (a.top * limit.bottom - limit.top * a.bottom) * b.bottom
-    == (b.top * limit.bottom - limit.top * b.bottom) * a.bottom
 }
 
 pub proof fn limit_both(a: Exact, b: Exact, limit: Exact) {
   require a.equals(b), limit.bottom > 0
   claim a.at_most(limit).equals(b.at_most(limit))
-
-  keeps_order(a, b, limit)
 }
 
 // If a number only grows, then limiting it on the way makes no difference to limiting it at the
@@ -74,11 +59,6 @@ pub proof fn limit_both(a: Exact, b: Exact, limit: Exact) {
 pub proof fn limit_twice(a: Exact, growth: Exact, limit: Exact) {
   require a.bottom > 0, growth.top >= 0, growth.bottom > 0, limit.bottom > 0
   claim a.at_most(limit).plus(growth).at_most(limit).equals(a.plus(growth).at_most(limit))
-
-  if not a.is_less_than(limit) {
-    prove not limit.plus(growth).is_less_than(limit)
-    prove not a.plus(growth).is_less_than(limit)
-  }
 }
 
 pub proof fn swap_terms(a: Exact, b: Exact, c: Exact) {

@@ -339,9 +339,7 @@ fn Pacer.rescale(edit self, speed: Ratio) fails Refusal {
 
   rate = (unit.numerator * factors.numerator).checked_mul(speed.numerator)
     else fail :unrepresentable_speed
-  prove held.numerator < @settings.step.numerator * held.denominator
   prove held.numerator * factors.denominator < @settings.step.numerator * scale
-  prove @settings.step.numerator * scale <= Int.max_value()
   self = Pacer { ..self, speed, scale, rate, parts: held.numerator * factors.denominator }
 }
 

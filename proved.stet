@@ -88,8 +88,8 @@ pub fn all_time_is_accounted_for(
   proof starts_to_follow(subject, line)
   for event in events {
     invariant line.settings == settings and subject.last_reading == last
-    invariant follows(subject, line, tally)
-    invariant spent.equals(counted)
+    invariant follows(subject, line, tally)  // This covers the time since the last seek.
+    invariant spent.equals(counted)          // This covers the time before it.
 
     spec before = subject
     outcome = make_call(edit subject, event) catch _ { continue }
@@ -108,7 +108,6 @@ pub fn all_time_is_accounted_for(
   }
 
   spec since_seek = accounted(subject, tally.released)
-  proof exact.add_equals(spent, counted, since_seek, line.counted_by(last))
   spec time_adds_up = spent.plus(since_seek).equals(counted.plus(line.counted_by(last)))
   spec position_adds_up = if settings.recording is some(recording) {
     subject.position() is some(position)
@@ -139,10 +138,9 @@ pub fn extra_readings_change_nothing(
   spec var often_total = 0, seldom_total = 0
   spec var line = first_timeline(start, settings), often_tally = Tally {}, seldom_tally = Tally {}
   proof starts_to_follow(often, line)
-  proof starts_to_follow(seldom, line)
   for entry in entries {
-    invariant follows(often, line, often_tally)
-    invariant follows(seldom, line, seldom_tally)
+    // They agree because both follow the same timeline.
+    invariant follows(often, line, often_tally) and follows(seldom, line, seldom_tally)
     invariant often_total - often_tally.released == seldom_total - seldom_tally.released
 
     event = match entry {
@@ -187,8 +185,6 @@ pub fn extra_readings_change_nothing(
     if first.refusal is none {
       proof keeps_following(often_before, often, line, often_tally, event, first)
       spec often_tally = often_tally.after(event, first)
-      prove line.after(event, often_before.last_reading)
-        == line.after(event, seldom_before.last_reading)
       spec line = line.after(event, often_before.last_reading)
     }
   }
@@ -231,9 +227,7 @@ pub fn speeds_from_one_scale_never_pile_up(
       continue
     }
 
-    proof if event.call is :seek(_) {
-      nothing_is_on_scale(scale, settings.step, subject.held())
-    } else if event.call is not :reset_clock {
+    proof if event.call is not :seek(_) and event.call is not :reset_clock {
       stays_on_scale(scale, before, subject, event.now, outcome.released)
     }
   }

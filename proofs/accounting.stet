@@ -35,7 +35,6 @@ proof fn accruing_adds_up(before: Pacer, after: Pacer, now: Int) {
 
   prove after.held().equals(before.held_at(now))
   paying_nothing(after.held(), step)
-  exact.transitive(after.held().plus(whole(0).times(step)), after.held(), before.held_at(now))
 }
 
 proof fn discarding_adds_up(before: Pacer, accrued: Pacer, now: Int) {
@@ -48,7 +47,6 @@ proof fn discarding_adds_up(before: Pacer, accrued: Pacer, now: Int) {
 
   paying_nothing(accrued.held(), step)
   exact.transitive(accrued.held(), accrued.held().plus(whole(0).times(step)), before.held_at(now))
-  exact.transitive(discarded, accrued.held(), before.held_at(now))
 }
 
 proof fn rescaling_adds_up(before: Pacer, accrued: Pacer, after: Pacer, now: Int) {

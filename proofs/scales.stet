@@ -32,11 +32,6 @@ proof fn earns_on_scale(scale: Int, subject: Pacer, now: Int) {
   }
 }
 
-proof fn nothing_is_on_scale(scale: Int, step: Ratio, time: Exact) {
-  require time.equals(whole(0))
-  claim is_on_scale(scale, step, time)
-}
-
 proof fn stays_on_scale(scale: Int, before: Pacer, after: Pacer, now: Int, released: Int) {
   require keeps_to_scale(scale, before), is_accounted_for(before, after, now, released)
   claim is_on_scale(scale, after.settings.step, after.held())

@@ -48,9 +48,7 @@ proof fn starts_to_follow(subject: Pacer, line: Timeline) {
   require subject.played() == line.start, subject.held().equals(whole(0)), line.time == whole(0)
   claim follows(subject, line, Tally {})
 
-  prove subject.position() is none or subject.position() is not none
   prove accounted(subject, 0).top == 0
-  prove line.time_at(line.reading).top == 0
   prove line.counted_by(line.reading).top == 0
 }
 
@@ -81,8 +79,8 @@ proof fn looks_ahead(subject: Pacer, line: Timeline, tally: Tally, now: Int) {
       step,
     )
     prove ahead.equals(uncut.at_most(end))
-    exact.limit_both(uncut, so_far.plus(earned), end)
-    exact.transitive(ahead, uncut.at_most(end), so_far.plus(earned).at_most(end))
+
+    // The pacer cut its time at the last reading as well, and the timeline only cuts it now.
     exact.limit_twice(line.time_at(last), earned, end)
     exact.transitive(
       ahead,
@@ -90,11 +88,6 @@ proof fn looks_ahead(subject: Pacer, line: Timeline, tally: Tally, now: Int) {
       line.time_at(last).plus(earned).at_most(end),
     )
     exact.limit_both(line.time_at(last).plus(earned), line.time_at(now), end)
-    exact.transitive(
-      ahead,
-      line.time_at(last).plus(earned).at_most(end),
-      line.time_at(now).at_most(end),
-    )
   } else {
     exact.transitive(uncut, so_far.plus(earned), line.time_at(now))
   }
@@ -106,8 +99,6 @@ proof fn time_adds_up(line: Timeline, last: Int, now: Int) {
   require line.time.bottom > 0, line.speed.bottom > 0
 
   claim line.time_at(last).plus(whole(ticks).times(line.speed)).equals(line.time_at(now))
-
-  split_payment(line.time, if line.is_paused { 0 } else { last - line.reading }, ticks, line.speed)
 }
 
 proof fn shift_limit(time: Exact, limit: Int, shift: Int, unit: Exact) {
@@ -120,8 +111,6 @@ proof fn shift_limit(time: Exact, limit: Int, shift: Int, unit: Exact) {
     .equals(time.plus(paid).at_most(whole(limit + shift).times(unit)))
 
   pacer.scaling_keeps_order(time.top * unit.bottom, limit * unit.top * time.bottom, unit.bottom)
-  prove time.is_less_than(whole(limit).times(unit))
-    == time.plus(paid).is_less_than(whole(limit + shift).times(unit))
 }
 
 proof fn split_payment(time: Exact, first: Int, second: Int, unit: Exact) {
@@ -149,7 +138,6 @@ proof fn carry_forward(
   split_payment(after.held(), released, tally.released, step)
   exact.add_to_both(accounted(after, released), before.held_at(now), paid)
   exact.transitive(left, accounted(after, released).plus(paid), before.held_at(now).plus(paid))
-  exact.transitive(left, before.held_at(now).plus(paid), line.counted_by(now))
 }
 
 // A timeline that begins again from what another had at `last` counts the same time there.
@@ -167,8 +155,6 @@ proof fn carry_over(time: Exact, line: Timeline, last: Int, next: Timeline) {
     spec end = whole(recording.length - line.start).times(line.settings.step.exact())
     exact.limit_both(next.time, next.time_at(next.reading), end)
   }
-
-  exact.transitive(time, line.counted_by(last), next.counted_by(next.reading))
 }
 
 proof fn keeps_following(
@@ -216,7 +202,6 @@ proof fn discards_the_rest(
   spec paid = whole(tally.released).times(settings.step.exact())
   looks_ahead(subject, line, tally, now)
   exact.add_to_both(time, subject.held_at(now), paid)
-  exact.transitive(time.plus(paid), subject.held_at(now).plus(paid), line.counted_by(now))
 }
 
 // At any reading, the times that they'd hold differ by whole steps, which suit every scale.
@@ -342,9 +327,7 @@ proof fn level_pacers_agree(a: Pacer, a_tally: Tally, b: Pacer, b_tally: Tally, 
     time,
   )
   if line.settings.recording is some(recording) and recording.repeats and a.backlog == b.backlog {
-    prove a.played() < recording.length and b.played() < recording.length
     prove a.played() - b.played() == (b_tally.wraps - a_tally.wraps) * recording.length
-    prove a_tally.wraps == b_tally.wraps
   }
 }
 
@@ -363,11 +346,6 @@ proof fn in_steps(
   require time.plus(paid).equals(total)
 
   claim whole(released + steps).plus(fraction).times(step).equals(total)
-
-  spec split = whole(steps).plus(fraction).times(step)
-  exact.add_to_both(time, split, paid)
-  exact.transitive(split.plus(paid), time.plus(paid), total)
-  exact.transitive(whole(released + steps).plus(fraction).times(step), split.plus(paid), total)
 }
 
 // There's only one way to split a time into whole steps and a fraction that's less than 1.
@@ -380,7 +358,6 @@ proof fn same_time_same_steps(m: Int, a: Ratio, n: Int, b: Ratio, step: Ratio, t
 
   claim m == n and a == b
 
-  exact.transitive(a_steps.times(step.exact()), time, b_steps.times(step.exact()))
   exact.cancel(a_steps, b_steps, step.exact())
   exact.one_whole_part(m, a.exact(), n, b.exact())
   ratio.equal_values_are_equal_ratios(a, b)

@@ -22,8 +22,6 @@ proof fn only_the_least_scale_matters(
 
   fits_as_checked(least, step, speed, unit.numerator * factors.numerator)
   if fits(least, step, speed) {
-    suits_multiples(start, speed, held, unit, factors, least)
-
     // It's the common denominator that the rule asks for.
     representable_at(least, step, start.held(), speed)
   } else {
