@@ -1,12 +1,14 @@
 # Notes
 
 ## Open questions about the spec
-- **What does a seek do on a pacer that has no recording?** The ticket doesn't say. Here it's refused
-  as `no_recording`, once its reading has been checked. The alternative is to let it discard the
-  backlog, but there's no target to go to.
-- **Is a seek with 2^63 steps due an exception to "often or seldom"?** The ticket only names one
-  that's dated before an extra reading. But a seek is refused for its reading as a pause would be, so
-  here it shares both of a pause's exceptions. This one can't arise on a recording that stops.
+- **What if repeating is turned off while the steps that are waiting already reach the end?** A pacer
+  that was read more often has wrapped by then, so by rule 2 these steps still wrap as they come out,
+  and it stops at the end of the lap that the switch fell in. Until they have, it reads as off but
+  isn't yet "one that stops" in rule 11's sense. Stopping at the first end would lose steps and the
+  fraction, and make the replay depend on the frame rate.
+- **What if repeating is turned on when the recording has finished?** By rule 11 the position can't
+  stay at the length, so it wraps to 0 at once. The next frame reports that wrap, as it would if the
+  last steps had still been waiting. Turning it off again doesn't undo it.
 
 ## Rules that must always hold
 1. No time is lost or invented. Unpaused time, scaled by the speed then in force, less any past a
@@ -14,7 +16,7 @@
    seeks.
 2. My frame rate doesn't change my simulation or my replay. Until the limit bites, reading the clock
    often or seldom gives the same position and fraction after a frame at the same reading, and the
-   same total of steps issued and discarded, across ends, wraps and seeks.
+   same total of steps issued and discarded, across ends, wraps, seeks and switches of repeating.
 3. A frame never has more steps than my limit. No step is put off unless the frame is full, and none
    is dropped unless the backlog is full too.
 4. The fraction is exact, at least 0 and less than 1.
@@ -27,7 +29,12 @@
 10. Two ratios of the same value are the same ratio.
 11. I never leave my recording. The position is always the last seek's target, or 0, plus the steps
     issued and dropped since, less the length for each wrap. It's below the length on a repeating
-    recording. On one that stops, the position plus the time held never passes the length.
+    recording. On one that stops, the position plus the time held never passes the length. Steps
+    that came due while it repeated still wrap, so the length is first taken off for each such wrap.
+12. Turning repeating on or off takes effect at its reading. It issues and drops no steps, and leaves
+    the speed, the pause and the fraction as they are then. Choosing what's already chosen is
+    harmless, as pausing twice is.
+13. A pacer that I never switch gives the same answers as it did before there was a switch.
 
 ## Decided by the owner
 - A step may be any fraction of ticks above zero.
@@ -35,9 +42,16 @@
   next `advance` issues it.
 - A paused pacer still issues the steps that came due before the pause.
 - A speed is any fraction from zero up. Zero holds time still, and there are no negative speeds.
-- Rule 2 has exceptions. An extra reading matters if a later pause, resume, speed change or seek is
-  dated before it (which is then refused), if it saves a pause, resume or speed change from having
+- Rule 2 has exceptions. An extra reading matters if a later pause, resume, speed change, seek or
+  switch of repeating is dated before it (which is then refused), if it saves one of those from having
   2^63 steps due, or if `reset_clock` comes next while unpaused.
+- A seek or a switch on a pacer that has no recording is refused as `no_recording`, once its reading
+  has been checked.
+- A seek goes by the last choice of repeating, so the length means 0 only while that's on.
 - Only what fits in an Int has to be representable, so the remainders of earlier speeds may rule out
   an ordinary one.
 - `to_float` just rounds, so the float of a fraction may be 1.0.
+
+## Other rules
+- A frame reports at most 2^63 - 1 wraps. If the wrap from a switch would be one too many, which takes
+  a recording of one step, it waits for the next frame.
