@@ -23,6 +23,7 @@ pub data Recording {
   // How many steps it has.
   length: Positive,
   // Whether it goes back to its start when it reaches its end. Otherwise it stops there.
+  // `set_repeating` changes this in a pacer's own settings.
   repeats: Bool = false,
 }
 
@@ -72,7 +73,7 @@ pub Refusal is Shown {
       :clock_ran_backwards => "the clock reads less than it did before"
       :too_many_steps => "more steps are due than an Int can count"
       :unrepresentable_speed => "time can't be counted exactly at that speed"
-      :no_recording => "there's no recording to seek in"
+      :no_recording => "the pacer has no recording"
       :outside_recording => "that position is outside the recording"
     }
   }
@@ -91,18 +92,21 @@ pub type Pacer {
   rate: Count,
   // How many parts of the next step have elapsed.
   parts: Count,
-  // The position in the recording. It stays at 0 if there's none.
+  // Where the last frame or seek left the recording. It stays at 0 if there's none.
   playhead: Count,
+  // The wraps that came due before repeating was turned off, and that no frame has reported yet.
+  // There can be 2^63 of them.
+  wraps_owed: u64,
 }
   claim @parts < @settings.step.numerator * @scale
   claim @rate * @speed.denominator == @settings.step.denominator * @scale * @speed.numerator
   claim @scale <= finest_scale(@settings.step)
-  claim if @settings.recording is some(recording) {
-    if recording.repeats {
-      @playhead < recording.length
-    } else {
-      @playhead + @backlog + min(@parts, 1) <= recording.length
-    }
+  claim if @settings.recording is some(recording) { @playhead <= recording.length }
+  claim if @settings.recording is some(recording) and not recording.repeats {
+    @wraps_owed * recording.length <= @playhead + @backlog
+      and @playhead + @backlog + min(@parts, 1) <= (@wraps_owed + 1) * recording.length
+  } else {
+    @wraps_owed == 0
   }
 
 // A step's parts have to fit in an Int. So does the rate at normal speed, whatever the speed is
@@ -125,6 +129,7 @@ pub fn Pacer.new(now: Int, settings: Settings) -> Pacer {
     rate: settings.step.denominator,
     parts: 0,
     playhead: 0,
+    wraps_owed: 0,
   }
 }
 
@@ -149,7 +154,15 @@ pub fn Pacer.position(self) -> Count? {
     }
   }
 
-  @settings.recording.map(_ => @playhead)
+  recording = try @settings.recording
+
+  // If repeating was turned on at the end, it has wrapped, and the next frame will say so.
+  if @playhead == recording.length and not @is_finished() { 0 } else { @playhead }
+}
+
+// Whether there's a recording, and the last choice was for it to repeat.
+pub fn Pacer.is_repeating(self) -> Bool {
+  @settings.recording is some(recording) and recording.repeats
 }
 
 // Whether the position has reached the recording's length, which it never does on one that repeats.
@@ -206,8 +219,9 @@ pub fn Pacer.advance(edit self, now: Int) -> Frame fails Refusal {
   excess = @backlog - steps
   @backlog = min(excess, @settings.max_backlog)
   dropped = excess - @backlog
-  (playhead, wraps) = move_on(@settings.recording, @playhead, steps + dropped)
+  (playhead, wraps) = move_on(@settings.recording, @playhead, @wraps_owed, steps + dropped)
   @playhead = playhead
+  if @wraps_owed > 0 { @wraps_owed -= u64(wraps) }
   Frame { steps, dropped, fraction: @fraction(), wraps }
 }
 
@@ -256,6 +270,26 @@ pub fn Pacer.set_speed(edit self, now: Int, speed: Ratio) fails Refusal {
   self = next
 }
 
+// Chooses whether the recording wraps at the ends that it reaches after `now`. If it's turned off,
+// steps that came due before then still wrap as `advance` issues them.
+pub fn Pacer.set_repeating(edit self, now: Int, repeats: Bool) fails Refusal {
+  // A bad reading is reported before a missing recording, so this works on a copy.
+  var accrued = copy self
+  accrued.accrue(now)
+  recording = @settings.recording else fail :no_recording
+
+  wraps_owed = if recording.repeats and not repeats {
+    u64((i128(accrued.playhead) + accrued.backlog) / recording.length)
+  } else if repeats {
+    0
+  } else {
+    accrued.wraps_owed
+  }
+
+  settings = Settings { ..@settings, recording: Recording { ..recording, repeats } }
+  self = Pacer { ..accrued, settings, wraps_owed }
+}
+
 // Jumps to a position from 0 to the recording's length, and discards all the time that's held at
 // `now`. If the recording repeats, its length means 0.
 pub fn Pacer.seek(edit self, now: Int, target: Int) -> Discarded fails Refusal {
@@ -282,7 +316,7 @@ pub fn Pacer.seek(edit self, now: Int, target: Int) -> Discarded fails Refusal {
 
   playhead = if recording.repeats and target == recording.length { 0 } else { target }
   proof discarding_adds_up(self, accrued, now)
-  self = Pacer { ..accrued, backlog: 0, parts: 0, playhead }
+  self = Pacer { ..accrued, backlog: 0, parts: 0, playhead, wraps_owed: 0 }
   Discarded { steps: accrued.backlog, fraction: accrued.fraction() }
 }
 
@@ -297,23 +331,33 @@ pub fn Pacer.reset_clock(edit self, now: Int) {
 
 fn Pacer.parts_per_step(self) -> Positive { @settings.step.numerator * @scale }
 
-// How far the position is from where the recording stops, or none if nothing will stop.
-fn Pacer.steps_to_end(self) -> Count? {
+// How many more steps come out before the recording stops, or none if nothing will stop.
+fn Pacer.steps_to_end(self) -> i128? {
   recording = try @settings.recording
-  if recording.repeats { none } else { recording.length - @playhead }
+  if recording.repeats { none } else { (i128(@wraps_owed) + 1) * recording.length - @playhead }
 }
 
 // Returns where some steps take the playhead, and how many times it wraps on the way.
-fn move_on(recording: Recording?, playhead: Count, steps: Count) -> (Count, Count) {
+fn move_on(
+  recording: Recording?,
+  playhead: Count,
+  wraps_owed: u64,
+  steps: Count,
+) -> (Count, Count) {
   proved require if recording is some(Recording { length, repeats }) {
-    if repeats { playhead < length } else { playhead + steps <= length }
+    playhead <= length and (repeats or playhead + steps <= (wraps_owed + 1) * length)
   }
 
   Recording { length, repeats } = recording else return (0, 0)
 
   // The sum needn't fit in an Int until it's wrapped.
   reach = i128(playhead) + steps
-  if repeats { (Int(reach % length), Int(reach / length)) } else { (Int(reach), 0) }
+  if not repeats and wraps_owed == 0 { return (Int(reach), 0) }
+
+  // A wrap that a frame's count has no room for waits for the next frame.
+  var wraps = min(reach / length, Int.max_value())
+  if not repeats { wraps = min(wraps, wraps_owed) }
+  (Int(reach - wraps * length), Int(wraps))
 }
 
 // Changes to the coarsest scale that suits both the time that's held and the new speed.
@@ -361,7 +405,7 @@ fn Pacer.accrue(edit self, now: Int) fails Refusal {
   parts = @parts + ticks * @rate
   due = @backlog + parts / @parts_per_step()
   if @steps_to_end() is some(left) and due >= left {
-    @backlog = left
+    @backlog = Int.of(left) else fail :too_many_steps
     @parts = 0
   } else {
     @backlog = Int.of(due) else fail :too_many_steps

@@ -45,7 +45,7 @@ test "four unrelated speeds can leave no room for a fifth, even an hour later" {
 expect "{Refusal.clock_ran_backwards}" == "the clock reads less than it did before"
 expect "{Refusal.too_many_steps}" == "more steps are due than an Int can count"
 expect "{Refusal.unrepresentable_speed}" == "time can't be counted exactly at that speed"
-expect "{Refusal.no_recording}" == "there's no recording to seek in"
+expect "{Refusal.no_recording}" == "the pacer has no recording"
 expect "{Refusal.outside_recording}" == "that position is outside the recording"
 
 // Builds settings from numbers that nothing has checked.
