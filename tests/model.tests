@@ -8,13 +8,25 @@ type Model {
   max_backlog: Int,
   recording: Recording?,
   position: Int?,
+  // How many more steps come out before it stops, if it's going to.
+  steps_left: i128?,
+  // The wraps since the last frame or seek.
+  wraps: i128 = 0,
   last_reading: Int,
   is_paused: Bool = false,
   speed: Fraction = fraction(1),
   held: Fraction = fraction(0),
 }
 
-type Call = advance | pause | resume | set_speed(Ratio) | seek(Int) | reset_clock
+type Call =
+  | advance
+  | pause
+  | resume
+  | set_speed(Ratio)
+  | set_repeating(Bool)
+  | seek(Int)
+  | reset_clock
+
 type Answer = done | frame(Int, Int, Fraction, Int) | discarded(Int, Fraction) | refused(Refusal)
 
 fn exact(ratio: Ratio) -> Fraction { fraction(ratio.numerator, ratio.denominator) }
@@ -28,9 +40,7 @@ fn Model.answer(edit self, now: Int, call: Call) -> Answer {
     }
   }
 
-  if @recording is some(recording) and not recording.repeats and @position is some(position) {
-    held = held.at_most(fraction(recording.length - position).times(@step))
-  }
+  if @steps_left is some(left) { held = held.at_most(fraction(left).times(@step)) }
 
   due = held.over(@step).floor() else return :refused(:too_many_steps)
   if call is :set_speed(speed) and not can_represent(@step, held, exact(speed)) {
@@ -41,7 +51,11 @@ fn Model.answer(edit self, now: Int, call: Call) -> Answer {
     recording = @recording else return :refused(:no_recording)
     if target < 0 or target > recording.length { return :refused(:outside_recording) }
     @position = if recording.repeats { target % recording.length } else { target }
+    @steps_left = if recording.repeats { none } else { recording.length - target }
+    @wraps = 0
   }
+
+  if call is :set_repeating(_) and @recording is none { return :refused(:no_recording) }
 
   @held = held
   @last_reading = now
@@ -50,6 +64,7 @@ fn Model.answer(edit self, now: Int, call: Call) -> Answer {
     :pause => @is_paused = true
     :resume => @is_paused = false
     :set_speed(speed) => @speed = exact(speed)
+    :set_repeating(repeats) => @switch(repeats, due)
     :seek(_) => {
       @held = fraction(0)
       return :discarded(due, held.over(@step).minus(fraction(due)))
@@ -65,22 +80,44 @@ fn Model.issue(edit self, due: Int) -> Answer {
   dropped = max(due - steps - @max_backlog, 0)
   progress = @held.over(@step).minus(fraction(due))
   @held = @held.minus(fraction(steps + dropped).times(@step))
-  wraps = @move_on(steps + dropped)
+  @move_on(steps + dropped)
+  wraps = Int.of(@wraps) else Int.max_value()
+  @wraps -= wraps
   :frame(steps, dropped, progress, wraps)
 }
 
-// Returns how many times it wrapped.
-fn Model.move_on(edit self, steps: Int) -> Int {
-  recording = @recording else return 0
+fn Model.switch(edit self, repeats: Bool, due: Int) {
+  recording = @recording else panic("it has a recording")
+  if repeats == recording.repeats { return }
+
+  @recording = Recording { length: recording.length, repeats }
+  if repeats {
+    @steps_left = none
+    @move_on(0)
+  } else {
+    // It plays on to the end from where it would be if the steps that are due had come out.
+    var caught_up = copy self
+    caught_up.move_on(due)
+    position = caught_up.position else panic("a recording has a position")
+    @steps_left = i128(due) + recording.length - position
+  }
+}
+
+// It wraps at every end but the one where it stops.
+fn Model.move_on(edit self, steps: Int) {
+  recording = @recording else return
   position = @position else panic("a recording has a position")
   to_end = recording.length - position
-  if not recording.repeats or steps < to_end {
+  @steps_left = @steps_left.map(left => left - steps)
+  if steps < to_end {
     @position = position + steps
-    return 0
+  } else if @steps_left == 0 {
+    @position = recording.length
+    @wraps += (steps - to_end) / recording.length
+  } else {
+    @position = (steps - to_end) % recording.length
+    @wraps += i128(1) + (steps - to_end) / recording.length
   }
-
-  @position = (steps - to_end) % recording.length
-  1 + (steps - to_end) / recording.length
 }
 
 // Cuts a step into the fewest parts that can count the time held, and a tick at this speed and at
@@ -102,6 +139,7 @@ fn make_call(edit subject: Pacer, now: Int, call: Call) -> Answer {
     :pause => subject.pause(now)
     :resume => subject.resume(now)
     :set_speed(speed) => subject.set_speed(now, speed)
+    :set_repeating(repeats) => subject.set_repeating(now, repeats)
     :seek(target) => {
       discarded = subject.seek(now, target)
       return :discarded(discarded.steps, exact(discarded.fraction))
@@ -120,6 +158,11 @@ fn compare(start: Int, settings: Settings, calls: [(Int, Call)]) {
     max_backlog: settings.max_backlog,
     recording: settings.recording,
     position: settings.recording.map(_ => 0),
+    steps_left: if settings.recording is some(Recording { length, repeats: false }) {
+      length
+    } else {
+      none
+    },
     last_reading: start,
   }
 
@@ -132,6 +175,7 @@ fn compare(start: Int, settings: Settings, calls: [(Int, Call)]) {
     expect fraction(subject.backlog).plus(exact(subject.fraction())).times(model.step) == model.held
     expect subject.is_paused == model.is_paused and exact(subject.speed) == model.speed
     expect subject.last_reading == model.last_reading and subject.position() == model.position
+    expect subject.is_repeating() == (model.recording?.repeats else false)
     expect subject.is_finished()
       == (model.recording is some(recording) and model.position == recording.length)
   }
@@ -142,15 +186,16 @@ type Several = Int where 1 <= it <= 12
 type Wait = Int where -3 <= it <= 60
 
 // Tests can't generate a Ratio, so an action comes with the two numbers that a speed needs.
-type Action = advance | pause | resume | set_speed | seek(Int) | reset_clock
+type Action = advance | pause | resume | set_speed | set_repeating(Bool) | seek(Int) | reset_clock
 
 table call_for(action: Action, speed: Ratio) -> Call {
-  :advance      | _ => :advance
-  :pause        | _ => :pause
-  :resume       | _ => :resume
-  :set_speed    | _ => :set_speed(speed)
-  :seek(target) | _ => :seek(target)
-  :reset_clock  | _ => :reset_clock
+  :advance                | _ => :advance
+  :pause                  | _ => :pause
+  :resume                 | _ => :resume
+  :set_speed              | _ => :set_speed(speed)
+  :set_repeating(repeats) | _ => :set_repeating(repeats)
+  :seek(target)           | _ => :seek(target)
+  :reset_clock            | _ => :reset_clock
 }
 
 test "it agrees with the model in everyday use" (
@@ -208,6 +253,23 @@ test "it agrees with the model on a short recording" (
 
   recording = Recording { length, repeats }
   compare(0, Settings { step: Ratio(step.0, step.1), max_steps, max_backlog, recording }, calls)
+}
+
+// A lap is 4 ticks, so the calls come at the same reading, exactly at an end, and past one.
+test "it agrees with the model on every short series of switches and frames" {
+  recording = Recording { length: 2, repeats: each(false, true) }
+  settings = Settings { step: Ratio(2), max_steps: 2, max_backlog: each(0, 9), recording }
+  choices: List<Call> = [:advance, :set_repeating(false), :set_repeating(true)]
+  for series in 0..9.pow(3) {
+    var now = 0, calls = List<(Int, Call)>()
+    for place in 0..3 {
+      digit = series / 9.pow(place) % 9
+      now += [0, 4, 7][digit / 3]
+      calls.push((now, choices[digit % 3]))
+    }
+
+    compare(0, settings, calls + [(now, :advance), (now + 9, :advance)])
+  }
 }
 
 test "it agrees with the model on a recording of any size" (

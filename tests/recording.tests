@@ -214,7 +214,7 @@ test "an extra reading can save a seek from having too many steps" {
 type Short = Int where 1 <= it <= 40
 
 // What to do after a wait. A target is taken modulo the number of positions.
-type Control = pause | resume | set_speed(u8) | seek(u8)
+type Control = pause | resume | set_speed(u8) | set_repeating(Bool) | seek(u8)
 
 // Returns the time that was discarded.
 fn apply(edit pace: Pacer, now: Int, control: Control, length: Positive) -> Discarded {
@@ -222,6 +222,7 @@ fn apply(edit pace: Pacer, now: Int, control: Control, length: Positive) -> Disc
     :pause => pace.pause(now)
     :resume => pace.resume(now)
     :set_speed(speed) => pace.set_speed(now, Ratio(speed, 60))
+    :set_repeating(repeats) => pace.set_repeating(now, repeats)
     :seek(target) => return pace.seek(now, target % (length + 1))
   }
 
