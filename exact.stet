@@ -32,6 +32,11 @@ pub spec fn Exact.at_most(self, limit: Exact) -> Exact {
   if @is_less_than(limit) { self } else { limit }
 }
 
+// How many whole units fit in a number that isn't negative.
+pub spec fn Exact.count_of(self, unit: Exact) -> Int {
+  if @bottom * unit.top > 0 { @top * unit.bottom / (@bottom * unit.top) } else { 0 }
+}
+
 pub spec fn Exact.is_whole(self) -> Bool { divides(@bottom, @top) }
 
 pub proof fn transitive(a: Exact, b: Exact, c: Exact) {
@@ -79,6 +84,17 @@ pub proof fn one_whole_part(m: Int, a: Exact, n: Int, b: Exact) {
 
   spec common = a.bottom * b.bottom
   prove (m - n) * common == b.top * a.bottom - a.top * b.bottom
+}
+
+pub proof fn counts_whole_units(n: Int, part: Exact, unit: Exact, total: Exact) {
+  require n >= 0, 0 <= part.top < part.bottom, unit.top > 0, unit.bottom > 0
+  require whole(n).plus(part).times(unit).equals(total)
+  claim total.count_of(unit) == n
+
+  spec top = total.top * unit.bottom
+  spec bottom = total.bottom * unit.top
+  prove (top - n * bottom) * part.bottom == part.top * bottom
+  prove 0 <= top - n * bottom < bottom
 }
 
 pub proof fn whole_if_equal(a: Exact, n: Int) {

@@ -117,7 +117,7 @@ fn finest_scale(step: Ratio) -> Int { Int.max_value() / max(step.numerator, step
 pub fn Pacer.new(now: Int, settings: Settings) -> Pacer {
   claim result.settings == settings and result.last_reading == now and not result.is_paused
   claim result.speed.exact().equals(whole(1)) and result.held().equals(whole(0))
-  claim result.played() == 0
+  claim result.played() == 0 and result.position() == settings.recording.map(_ => 0)
 
   Pacer {
     settings,
@@ -145,19 +145,21 @@ pub fn Pacer.fraction(self) -> Ratio {
 // Steps that are still waiting don't count.
 pub fn Pacer.position(self) -> Count? {
   claim (result is none) == (@settings.recording is none)
-  claim if result is some(position) { position == @played() }
-  claim if @settings.recording is some(recording) {
-    if recording.repeats {
-      @played() < recording.length
-    } else {
-      @held().is_at_most(whole(recording.length - @played()).times(@settings.step.exact()))
-    }
+  claim if @settings.recording is some(recording) and result is some(position) {
+    position == @played() - @early_wraps() * recording.length
+      and position <= recording.length
+      and if recording.repeats {
+        position < recording.length
+      } else {
+        @held().is_at_most(whole(recording.length - @into_last_lap()).times(@settings.step.exact()))
+      }
   }
 
   recording = try @settings.recording
+  proof if not recording.repeats { holds_at_most(self, recording.length - @into_last_lap()) }
 
   // If repeating was turned on at the end, it has wrapped, and the next frame will say so.
-  if @playhead == recording.length and not @is_finished() { 0 } else { @playhead }
+  if @playhead == recording.length and @steps_to_end() != 0 { 0 } else { @playhead }
 }
 
 // Whether there's a recording, and the last choice was for it to repeat.
@@ -189,6 +191,10 @@ pub fn Pacer.advance(edit self, now: Int) -> Frame fails Refusal {
     has_moved(old self, self, result.steps + result.dropped, result.wraps)
   }
 
+  // A frame reports every wrap that the position has made, if its count has room.
+  claim @early_wraps() <= (old self).early_wraps()
+  claim if succeeds and result.wraps < Int.max_value() { @early_wraps() == 0 }
+
   claim if succeeds { result.fraction == @fraction() }
   claim if succeeds {
     result.steps <= @settings.max_steps and @backlog <= @settings.max_backlog
@@ -210,8 +216,8 @@ pub fn Pacer.advance(edit self, now: Int) -> Frame fails Refusal {
     succeeds
   }
 
-  // No reading is too far ahead of a recording that stops.
-  claim if @settings.stops() and now >= old @last_reading { succeeds }
+  // No reading is too far ahead of a recording that stops, once it's on its last lap.
+  claim if @settings.stops() and (old self).owed() == 0 and now >= old @last_reading { succeeds }
 
   @accrue(now)
 
@@ -273,15 +279,34 @@ pub fn Pacer.set_speed(edit self, now: Int, speed: Ratio) fails Refusal {
 // Chooses whether the recording wraps at the ends that it reaches after `now`. If it's turned off,
 // steps that came due before then still wrap as `advance` issues them.
 pub fn Pacer.set_repeating(edit self, now: Int, repeats: Bool) fails Refusal {
+  claim succeeds == ((old self).can_read(now) and old @settings.recording is not none)
+  claim if fails refusal {
+    refusal
+      == if (old self).can_read(now) { :no_recording } else { (old self).reason_to_refuse(now) }
+  }
+
+  claim if fails { identical(self, old self) }
+  claim @speed == old @speed and @is_paused == old @is_paused
+  claim if succeeds {
+    @is_repeating() == repeats and has_switched(old self, self, now, repeats)
+  }
+
+  // The picture only jumps if a finished recording has to wrap.
+  claim if succeeds and repeats and (old self).is_finished() {
+    @position() == 0
+  } else {
+    @position() == (old self).position()
+  }
+
   // A bad reading is reported before a missing recording, so this works on a copy.
   var accrued = copy self
   accrued.accrue(now)
   recording = @settings.recording else fail :no_recording
 
-  wraps_owed = if recording.repeats and not repeats {
-    u64((i128(accrued.playhead) + accrued.backlog) / recording.length)
-  } else if repeats {
+  wraps_owed = if repeats {
     0
+  } else if recording.repeats {
+    u64((i128(accrued.playhead) + accrued.backlog) / recording.length)
   } else {
     accrued.wraps_owed
   }
@@ -298,7 +323,10 @@ pub fn Pacer.seek(edit self, now: Int, target: Int) -> Discarded fails Refusal {
   claim if fails { identical(self, old self) }
   claim @settings == old @settings and @speed == old @speed and @is_paused == old @is_paused
   claim if succeeds {
-    @last_reading == now and @played() == @settings.landing_for(target)
+    @last_reading == now
+      and @played() == @settings.landing_for(target)
+      and @position() == @played()
+      and @owed() == 0
   }
 
   claim if succeeds {
@@ -432,11 +460,32 @@ pub spec fn Pacer.earned_by(self, now: Int) -> Exact {
 
 // The time that would be held at `now`.
 pub spec fn Pacer.held_at(self, now: Int) -> Exact {
-  @settings.cut_at_end(@held().plus(@earned_by(now)), start: @played())
+  @settings.cut_at_end(@held().plus(@earned_by(now)), start: @into_last_lap())
 }
 
-// The position, if there's a recording.
+// The position after the last frame or seek, if there's a recording.
 pub spec fn Pacer.played(self) -> Int { @playhead }
+
+// How many wraps frames have yet to report, if the recording stops.
+pub spec fn Pacer.owed(self) -> Int { @wraps_owed }
+
+// How many wraps the position has made ahead of the frame that will report them.
+pub spec fn Pacer.early_wraps(self) -> Int {
+  recording = @settings.recording else return 0
+  if @played() == recording.length and (recording.repeats or @owed() > 0) { 1 } else { 0 }
+}
+
+// The position, counted from the start of the lap that it stops in. It's negative before that lap.
+pub spec fn Pacer.into_last_lap(self) -> Int { @played() - @settings.steps_in(laps: @owed()) }
+
+pub spec fn Settings.steps_in(self, laps: Int) -> Int {
+  if @recording is some(recording) { laps * recording.length } else { 0 }
+}
+
+pub spec fn Settings.switched(self, repeats: Bool) -> Settings {
+  recording = @recording else return self
+  Settings { ..self, recording: Recording { length: recording.length, repeats } }
+}
 
 pub spec fn Settings.stops(self) -> Bool { @recording is some(recording) and not recording.repeats }
 
@@ -517,7 +566,20 @@ pub spec fn Pacer.reason_to_refuse_seek(self, now: Int) -> Refusal {
 pub spec fn has_moved(before: Pacer, after: Pacer, steps: Int, wraps: Int) -> Bool {
   recording = before.settings.recording else return wraps == 0
   after.played() == before.played() + steps - wraps * recording.length
-    and (recording.repeats or wraps == 0)
+    and after.owed() == if recording.repeats { 0 } else { before.owed() - wraps }
+}
+
+// Whether a switch took the reading `now`, and holds all the time that counted by then. If it ended
+// the repeats, it owes a wrap for each end that the steps that are due reach.
+pub spec fn has_switched(before: Pacer, after: Pacer, now: Int, repeats: Bool) -> Bool {
+  recording = before.settings.recording else return false
+  ends_reached = (after.played() + after.backlog) / recording.length
+  after.last_reading == now
+    and after.settings == before.settings.switched(repeats)
+    and after.held().equals(before.held_at(now))
+    and after.played() == before.played()
+    and after.owed()
+      == if repeats { 0 } else if recording.repeats { ends_reached } else { before.owed() }
 }
 
 // Whether a call took the reading `now`, and all the time that counts by then is either still held

@@ -6,14 +6,22 @@ must not panic
 
 import ./exact { Exact, whole }
 import ./pacer {
-  Count, Discarded, Pacer, Positive, Ratio, Refusal, Settings, fits, has_moved, is_accounted_for,
-  is_on_scale,
+  Count, Discarded, Pacer, Positive, Ratio, Refusal, Settings, fits, has_moved, has_switched,
+  is_accounted_for, is_on_scale,
 }
 import ./ratio
 
 part proofs/scales, proofs/sessions
 
-pub type Call = advance | pause | resume | set_speed(Ratio) | seek(Int) | reset_clock
+pub type Call =
+  | advance
+  | pause
+  | resume
+  | set_speed(Ratio)
+  | set_repeating(Bool)
+  | seek(Int)
+  | reset_clock
+
 pub data Event { now: Int, call: Call }
 
 // A record of a session since its last seek, or its start, which is kept without asking the pacer.
@@ -21,7 +29,10 @@ spec data Timeline {
   settings: Settings,
   // The position that it began at.
   start: Int,
-  // The unpaused time up to `reading`, scaled by the speed then in force. It ignores the end.
+  // How many times it wraps before it stops, if it's going to.
+  laps: Int,
+  // The unpaused time up to `reading`, scaled by the speed then in force. Since the last switch of
+  // repeating, it ignores the end.
   time: Exact,
   reading: Int,
   is_paused: Bool,
@@ -29,7 +40,15 @@ spec data Timeline {
 }
 
 spec fn first_timeline(now: Int, settings: Settings) -> Timeline {
-  Timeline { settings, start: 0, time: whole(0), reading: now, is_paused: false, speed: whole(1) }
+  Timeline {
+    settings,
+    start: 0,
+    laps: 0,
+    time: whole(0),
+    reading: now,
+    is_paused: false,
+    speed: whole(1),
+  }
 }
 
 spec fn Timeline.time_at(self, now: Int) -> Exact {
@@ -37,7 +56,24 @@ spec fn Timeline.time_at(self, now: Int) -> Exact {
 }
 
 // The time up to `now`, less any past a stopping recording's end.
-spec fn Timeline.counted_by(self, now: Int) -> Exact { @settings.cut_at_end(@time_at(now), @start) }
+spec fn Timeline.counted_by(self, now: Int) -> Exact {
+  @settings.cut_at_end(@time_at(now), @into_last_lap())
+}
+
+spec fn Timeline.into_last_lap(self) -> Int { @start - @settings.steps_in(@laps) }
+
+// Time that had passed the end by `now` never counts. If the recording was repeating, then the lap
+// that `now` falls in may be its last.
+spec fn Timeline.switched(self, now: Int, repeats: Bool) -> Timeline {
+  time = @counted_by(now)
+  laps = if @settings.recording is some(recording) and recording.repeats {
+    (@start + time.count_of(@settings.step.exact())) / recording.length
+  } else {
+    @laps
+  }
+
+  Timeline { ..self, settings: @settings.switched(repeats), laps, time, reading: now }
+}
 
 // Records a call that was accepted. `last` is the reading before it, which only a reset looks at.
 spec fn Timeline.after(self, event: Event, last: Int) -> Timeline {
@@ -47,7 +83,13 @@ spec fn Timeline.after(self, event: Event, last: Int) -> Timeline {
     :pause => Timeline { ..later, is_paused: true }
     :resume => Timeline { ..later, is_paused: false }
     :set_speed(speed) => Timeline { ..later, speed: speed.exact() }
-    :seek(target) => Timeline { ..later, start: @settings.landing_for(target), time: whole(0) }
+    :set_repeating(repeats) => @switched(event.now, repeats)
+    :seek(target) => Timeline {
+      ..later,
+      start: @settings.landing_for(target),
+      laps: 0,
+      time: whole(0),
+    }
     :reset_clock => Timeline { ..later, time: @time_at(last) }
   }
 }
@@ -72,7 +114,8 @@ spec fn accounted(subject: Pacer, released: Int) -> Exact {
 
 // Makes any calls at all, and carries on past those that are refused. The time that counts is then
 // the time that's held, plus what was issued, dropped or discarded. The position is the last seek's
-// target, or 0, plus the steps issued and dropped since, less the length for each wrap.
+// target, or 0, plus the steps issued and dropped since, less the length for each wrap. That
+// includes one that a switch has made at the end, and that a frame has yet to report.
 pub fn all_time_is_accounted_for(
   start: Int,
   settings: Settings,
@@ -87,7 +130,8 @@ pub fn all_time_is_accounted_for(
   spec var counted = whole(0), spent = whole(0)
   proof starts_to_follow(subject, line)
   for event in events {
-    invariant line.settings == settings and subject.last_reading == last
+    invariant line.settings.switched(false) == settings.switched(false)
+    invariant subject.last_reading == last
     invariant follows(subject, line, tally)  // This covers the time since the last seek.
     invariant spent.equals(counted)          // This covers the time before it.
 
@@ -111,7 +155,8 @@ pub fn all_time_is_accounted_for(
   spec time_adds_up = spent.plus(since_seek).equals(counted.plus(line.counted_by(last)))
   spec position_adds_up = if settings.recording is some(recording) {
     subject.position() is some(position)
-      and position == line.start + tally.released - tally.wraps * recording.length
+      and position
+        == line.start + tally.released - (tally.wraps + subject.early_wraps()) * recording.length
   } else {
     subject.position() is none and tally.wraps == 0
   }
@@ -158,8 +203,8 @@ pub fn extra_readings_change_nothing(
     first = attempt(edit often, event)
     second = if entry is :shared(_) { attempt(edit seldom, event) } else { Outcome {} }
 
-    // Only one of them has paused, resumed, changed speed or made a seek. That's because the other
-    // couldn't take the reading, and never because of the speed or the target.
+    // Only one of them has paused, resumed, changed speed, switched or made a seek. That's because
+    // the other couldn't take the reading, and never because of the speed or the target.
     if event.call is not :advance and (first.refusal is none) != (second.refusal is none) {
       proof agree_on_speeds(often_before, often_tally, seldom_before, seldom_tally, line, event)
       refusal = first.refusal else second.refusal
@@ -215,7 +260,7 @@ pub fn speeds_from_one_scale_never_pile_up(
   var subject = Pacer(start, settings)
   spec var refused_what_fits = false
   for event in events {
-    invariant subject.settings == settings and keeps_to_scale(scale, subject)
+    invariant subject.settings.step == settings.step and keeps_to_scale(scale, subject)
 
     spec before = subject
     outcome = make_call(edit subject, event) catch refusal {
@@ -284,6 +329,39 @@ pub fn a_seek_clears_the_way_for_speeds(
   attempt(edit subject, event).refusal == attempt(edit fresh, event).refusal
 }
 
+// Choosing what's already chosen has the same answer and the same effect as pausing a paused pacer,
+// or resuming one that's running.
+pub fn choosing_again_is_harmless(subject: Pacer, now: Int) -> ProofOnly<Bool> {
+  proved require subject.settings.recording is not none
+  claim result
+
+  var switched = copy subject, other = copy subject
+  first = attempt(edit switched, Event { now, call: :set_repeating(subject.is_repeating()) })
+  second =
+    attempt(edit other, Event { now, call: if subject.is_paused { :pause } else { :resume } })
+  proof_only(first.refusal == second.refusal and identical(switched, other))
+}
+
+// Without a switch, a pacer keeps its settings, owes no wraps and makes none ahead of a frame. So
+// the allowances that the other claims make for those never apply to it.
+pub fn only_a_switch_puts_wraps_off(
+  start: Int,
+  settings: Settings,
+  events: [Event],
+) -> ProofOnly<Bool> {
+  proved require every event in events { event.call is not :set_repeating(_) }
+  claim result
+
+  var subject = Pacer(start, settings)
+  for event in events {
+    invariant subject.settings == settings and subject.owed() == 0 and subject.early_wraps() == 0
+
+    _ = attempt(edit subject, event)
+  }
+
+  proof_only(subject.settings == settings and subject.owed() == 0 and subject.early_wraps() == 0)
+}
+
 // `released` is how many steps were issued or dropped.
 data Outcome {
   released: Int = 0,
@@ -300,6 +378,7 @@ spec fn accepts(subject: Pacer, event: Event) -> Bool {
   match event.call {
     :advance | :pause | :resume => subject.can_read(event.now)
     :set_speed(speed) => subject.can_read(event.now) and subject.can_represent(event.now, speed)
+    :set_repeating(_) => subject.can_read(event.now) and subject.settings.recording is not none
     :seek(target) => subject.can_read(event.now) and subject.settings.has_position(target)
     :reset_clock => true
   }
@@ -309,7 +388,7 @@ fn make_call(edit subject: Pacer, event: Event) -> Outcome {
   claim succeeds == accepts(old subject, event)
   claim if fails refusal {
     refusal
-      == if event.call is :seek(_) {
+      == if event.call is :seek(_) | :set_repeating(_) {
         (old subject).reason_to_refuse_seek(event.now)
       } else {
         (old subject).reason_to_refuse(event.now)
@@ -329,6 +408,7 @@ fn make_call(edit subject: Pacer, event: Event) -> Outcome {
     :pause => subject.pause(event.now)
     :resume => subject.resume(event.now)
     :set_speed(speed) => subject.set_speed(event.now, speed)
+    :set_repeating(repeats) => subject.set_repeating(event.now, repeats)
     :seek(target) => return Outcome { discarded: subject.seek(event.now, target) }
     :reset_clock => subject.reset_clock(event.now)
   }

@@ -11,7 +11,10 @@ spec fn Pacer.parts_by(self, now: Int) -> Int {
 // The parts that would be held at `now`.
 spec fn Pacer.parts_at(self, now: Int) -> Int {
   if @settings.recording is some(recording) and not recording.repeats {
-    return min(@parts_by(now), (recording.length - @playhead) * @settings.step.numerator * @scale)
+    return min(
+      @parts_by(now),
+      (recording.length - @into_last_lap()) * @settings.step.numerator * @scale,
+    )
   }
 
   @parts_by(now)
@@ -24,7 +27,12 @@ proof fn accruing_adds_up(before: Pacer, after: Pacer, now: Int) {
 
   spec step = before.settings.step.exact()
   if before.settings.recording is some(recording) and not recording.repeats {
-    compares_in_parts(before, now, recording.length - before.playhead)
+    spec left = recording.length - before.into_last_lap()
+    compares_in_parts(before, now, left)
+    if before.parts_by(now) >= left * step.top * before.scale {
+      holds_whole_steps(after, left)
+      prove before.held_at(now) == whole(left).times(step)
+    }
   }
 
   if before.parts_at(now) == before.parts_by(now) {
@@ -35,6 +43,26 @@ proof fn accruing_adds_up(before: Pacer, after: Pacer, now: Int) {
 
   prove after.held().equals(before.held_at(now))
   paying_nothing(after.held(), step)
+}
+
+proof fn holds_whole_steps(subject: Pacer, steps: Int) {
+  require subject.parts_held() == steps * subject.settings.step.numerator * subject.scale
+  claim subject.held().equals(whole(steps).times(subject.settings.step.exact()))
+}
+
+proof fn holds_at_most(subject: Pacer, steps: Int) {
+  spec step = subject.settings.step
+
+  require subject.backlog + min(subject.parts, 1) <= steps
+
+  claim subject.held().is_at_most(whole(steps).times(step.exact()))
+
+  prove subject.parts_held() <= steps * step.numerator * subject.scale
+  scaling_keeps_order(
+    steps * step.numerator * subject.scale,
+    subject.parts_held(),
+    step.denominator,
+  )
 }
 
 proof fn discarding_adds_up(before: Pacer, accrued: Pacer, now: Int) {
@@ -69,11 +97,15 @@ internal proof fn readable_in_parts(start: Pacer, now: Int) {
 
   require now >= start.last_reading
 
-  claim start.can_read(now) == (start.settings.stops() or start.parts_by(now) < too_many)
+  claim start.can_read(now) == (start.parts_at(now) < too_many)
 
   compares_in_parts(start, now, 1 << 63)
   if start.settings.recording is some(recording) and not recording.repeats {
-    compares_in_parts(start, now, recording.length - start.playhead)
+    spec left = recording.length - start.into_last_lap()
+    spec step = start.settings.step
+    compares_in_parts(start, now, left)
+    scaling_keeps_order(left, 1 << 63, step.numerator * start.scale)
+    scaling_keeps_order(left, 1 << 63, step.numerator * step.denominator)
   }
 }
 

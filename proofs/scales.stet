@@ -24,7 +24,7 @@ proof fn earns_on_scale(scale: Int, subject: Pacer, now: Int) {
 
   // A recording's end is a whole number of steps away.
   if subject.settings.recording is some(recording) {
-    spec left = recording.length - subject.played()
+    spec left = recording.length - subject.into_last_lap()
     exact.whole_if_equal(
       whole(scale * step.denominator).times(whole(left).times(step.exact())),
       scale * left * step.numerator,
@@ -33,7 +33,8 @@ proof fn earns_on_scale(scale: Int, subject: Pacer, now: Int) {
 }
 
 proof fn stays_on_scale(scale: Int, before: Pacer, after: Pacer, now: Int, released: Int) {
-  require keeps_to_scale(scale, before), is_accounted_for(before, after, now, released)
+  require keeps_to_scale(scale, before), after.settings.step == before.settings.step
+  require accounted(after, released).equals(before.held_at(now))
   claim is_on_scale(scale, after.settings.step, after.held())
 
   // The time that's earned is on the scale, and so are the whole steps that are taken from it.

@@ -11,13 +11,18 @@ spec fn has_taken(before: Pacer, after: Pacer, event: Event, outcome: Outcome) -
       and discarded.fraction.numerator < discarded.fraction.denominator
       and after.held().equals(whole(0))
       and after.played() == before.settings.landing_for(target)
-    :reset_clock => after.held() == before.held() and after.played() == before.played()
+      and after.owed() == 0
+    :set_repeating(repeats) => has_switched(before, after, event.now, repeats)
+    :reset_clock => after.held() == before.held() and has_moved(before, after, 0, 0)
     else => is_accounted_for(before, after, event.now, outcome.released)
       and has_moved(before, after, outcome.released, outcome.wraps)
   }
 
   has_moved_on
-    and after.settings == before.settings
+    and outcome.released >= 0
+    and outcome.wraps >= 0
+    and (event.call is :set_repeating(_) or after.settings == before.settings)
+    and (event.call is :set_repeating(_) or after.early_wraps() <= before.early_wraps())
     and after.last_reading == event.now
     and after.is_paused == is_paused
     and after.speed == speed
@@ -32,20 +37,23 @@ spec fn follows(subject: Pacer, line: Timeline, tally: Tally) -> Bool {
     and subject.is_paused == line.is_paused
     and subject.speed.exact() == line.speed
     and line.time.bottom > 0
-    and is_placed(subject, line.start, tally)
+    and tally.released >= 0
+    and tally.wraps >= 0
+    and is_placed(subject, line, tally)
     and accounted(subject, tally.released).equals(line.counted_by(subject.last_reading))
 }
 
-spec fn is_placed(subject: Pacer, start: Int, tally: Tally) -> Bool {
+spec fn is_placed(subject: Pacer, line: Timeline, tally: Tally) -> Bool {
   recording = subject.settings.recording else return tally.wraps == 0
-  subject.played() == start + tally.released - tally.wraps * recording.length
-    and (recording.repeats or tally.wraps == 0)
+  subject.played() == line.start + tally.released - tally.wraps * recording.length
+    and (recording.repeats or tally.wraps + subject.owed() == line.laps)
 }
 
 proof fn starts_to_follow(subject: Pacer, line: Timeline) {
   require subject.settings == line.settings, subject.is_paused == line.is_paused
   require subject.speed.exact() == line.speed, subject.last_reading == line.reading
   require subject.played() == line.start, subject.held().equals(whole(0)), line.time == whole(0)
+  require subject.owed() == 0, line.laps == 0
   claim follows(subject, line, Tally {})
 
   prove accounted(subject, 0).top == 0
@@ -70,11 +78,11 @@ proof fn looks_ahead(subject: Pacer, line: Timeline, tally: Tally, now: Int) {
   prove uncut.equals(so_far.plus(earned))
   if settings.recording is some(recording) and not recording.repeats {
     spec step = settings.step.exact()
-    spec end = whole(recording.length - line.start).times(step)
+    spec end = whole(recording.length - line.into_last_lap()).times(step)
     spec ahead = with_steps(subject.held_at(now), tally.released, settings)
     shift_limit(
       subject.held().plus(earned),
-      recording.length - subject.played(),
+      recording.length - subject.into_last_lap(),
       tally.released,
       step,
     )
@@ -146,15 +154,89 @@ proof fn carry_over(time: Exact, line: Timeline, last: Int, next: Timeline) {
     line.time.bottom > 0,
     line.speed.bottom > 0,
     next.speed.bottom > 0
-  require next.settings == line.settings, next.start == line.start, next.time == line.time_at(last)
+  require next.settings == line.settings, next.start == line.start, next.laps == line.laps
+  require next.time == line.time_at(last)
   claim time.equals(next.counted_by(next.reading))
 
   prove next.time.equals(next.time_at(next.reading))
 
   if line.settings.recording is some(recording) and not recording.repeats {
-    spec end = whole(recording.length - line.start).times(line.settings.step.exact())
+    spec end = whole(recording.length - line.into_last_lap()).times(line.settings.step.exact())
     exact.limit_both(next.time, next.time_at(next.reading), end)
   }
+}
+
+proof fn follows_a_switch(
+  before: Pacer,
+  after: Pacer,
+  line: Timeline,
+  tally: Tally,
+  now: Int,
+  repeats: Bool,
+) {
+  spec next = line.switched(now, repeats)
+
+  require follows(before, line, tally), now >= before.last_reading
+  require has_switched(before, after, now, repeats)
+  require after.is_paused == before.is_paused, after.speed == before.speed
+
+  claim follows(after, next, tally)
+
+  spec step = line.settings.step.exact()
+  spec paid = whole(tally.released).times(step)
+  spec total = accounted(after, tally.released)
+  looks_ahead(before, line, tally, now)
+  exact.add_to_both(after.held(), before.held_at(now), paid)
+  exact.transitive(total, before.held_at(now).plus(paid), next.time)
+  prove next.time.equals(next.time_at(now))
+  exact.transitive(total, next.time, next.time_at(now))
+  if after.settings.recording is some(recording) and not repeats {
+    // Both count the same whole steps by now, so they agree on which lap is the last.
+    in_steps(after.held(), after.backlog, after.fraction().exact(), tally.released, step, next.time)
+    exact.counts_whole_units(
+      tally.released + after.backlog,
+      after.fraction().exact(),
+      step,
+      next.time,
+    )
+    if before.is_repeating() {
+      laps_add_up(after.played() + after.backlog, tally.wraps, recording.length)
+    }
+
+    prove tally.wraps + after.owed() == next.laps
+
+    // None of the time so far is past the new end.
+    spec left = recording.length - after.into_last_lap()
+    prove after.position() is not none
+    prove after.held().is_at_most(whole(left).times(step))
+    prove left + tally.released == recording.length - next.into_last_lap()
+    within_limit(after.held(), left, tally.released, step, next.time_at(now))
+  }
+}
+
+proof fn laps_add_up(steps: Int, laps: Int, length: Int) {
+  require steps >= 0, laps >= 0, length > 0
+  claim (steps + laps * length) / length == steps / length + laps
+}
+
+proof fn within_limit(time: Exact, limit: Int, shift: Int, unit: Exact, total: Exact) {
+  spec shifted = time.plus(whole(shift).times(unit))
+  spec end = whole(limit + shift).times(unit)
+
+  require time.is_at_most(whole(limit).times(unit)), shifted.equals(total)
+
+  claim shifted.equals(total.at_most(end))
+
+  shift_limit(time, limit, shift, unit)
+  prove time.equals(time.at_most(whole(limit).times(unit)))
+  exact.add_to_both(time, time.at_most(whole(limit).times(unit)), whole(shift).times(unit))
+  exact.transitive(
+    shifted,
+    time.at_most(whole(limit).times(unit)).plus(whole(shift).times(unit)),
+    shifted.at_most(end),
+  )
+  exact.limit_both(shifted, total, end)
+  exact.transitive(shifted, shifted.at_most(end), total.at_most(end))
 }
 
 proof fn keeps_following(
@@ -175,6 +257,8 @@ proof fn keeps_following(
     starts_to_follow(after, next)
   } else if event.call is :reset_clock {
     carry_over(accounted(after, tally.released), line, before.last_reading, next)
+  } else if event.call is :set_repeating(repeats) {
+    follows_a_switch(before, after, line, tally, event.now, repeats)
   } else if event.call is :advance {
     carry_forward(before, after, line, tally, event.now, outcome.released)
   } else {
@@ -326,7 +410,7 @@ proof fn level_pacers_agree(a: Pacer, a_tally: Tally, b: Pacer, b_tally: Tally, 
     step,
     time,
   )
-  if line.settings.recording is some(recording) and recording.repeats and a.backlog == b.backlog {
+  if line.settings.recording is some(recording) and a.backlog == b.backlog {
     prove a.played() - b.played() == (b_tally.wraps - a_tally.wraps) * recording.length
   }
 }
