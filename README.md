@@ -86,6 +86,28 @@ fn main() {
   up to its reading, and then discards all that's held, so there's no backlog and the fraction is 0. It
   leaves the speed and the pause as they were. Discarded steps never move the position or wrap.
 
+## Turning repeating on and off
+For a loop button, call `set_repeating` when it's pressed, and draw it from `is_repeating()`:
+
+```stet
+var pace = Pacer(0, Settings { step: Ratio(10), max_steps: 5, recording: Recording { length: 4 } })
+pace.set_repeating(12, not pace.is_repeating())  // On
+_ = pace.advance(53)  // 5 steps and 1 wrap, to position 1 and 3/10
+pace.set_repeating(55, not pace.is_repeating())  // Off
+_ = pace.advance(200)  // 3 steps, to position 4, where it's finished
+```
+
+Like a pause, the switch takes effect at its reading, and issues and drops no steps. It leaves the
+speed, the pause and the fraction as they are at that reading, and it works while paused. A seek goes
+by your last choice, which is also in `settings.recording`.
+
+- **Turned on,** it wraps at its length from then on. Time that had already passed the end still counts
+  for nothing. If it had finished, the position wraps to 0 at once, and the next frame reports that
+  wrap, unless a seek comes first.
+- **Turned off,** it plays to the end of the lap that the switch's reading falls in, and finishes there.
+  Steps that came due before the switch still wrap, so a later frame can have `wraps`. If the reading
+  is exactly at an end, it has just wrapped, and has a whole lap to go.
+
 ## Calls
 | Call | What it does |
 |-|-|
@@ -93,15 +115,17 @@ fn main() {
 | `advance(now)` | Returns a `Frame`: the `steps` to simulate, the steps just `dropped`, the `fraction` of the next, and a recording's `wraps`. |
 | `pause(now)`, `resume(now)` | Stops or starts counting time at `now`. Doing either twice is harmless. |
 | `set_speed(now, speed)` | Scales the time after `now` by a `Ratio`, from zero up. A paused pacer stays paused. |
+| `set_repeating(now, repeats)` | Turns repeating on or off at `now`. Choosing what's already chosen is harmless. |
 | `seek(now, target)` | Jumps to a position. Returns the time that it `Discarded`, as whole `steps` and a `fraction` of one. |
 | `reset_clock(now)` | Carries on from a clock that was reset, as if `now` were the moment of the last reading. |
 | `backlog`, `fraction()` | The time that's held: whole steps that are due, and part of the next. |
 | `position()` | How many steps into the recording it is, or none if there's no recording. |
 | `is_finished()` | Whether the position equals the recording's length. |
+| `is_repeating()` | Whether there's a recording, and you last chose for it to repeat. |
 | `settings`, `last_reading`, `is_paused`, `speed` | Can be read. |
 
-Only `advance` issues or drops steps. `pause`, `resume` and `set_speed` hold the time up to their
-reading, so steps that came due before a pause are still issued during it.
+Only `advance` issues or drops steps. `pause`, `resume`, `set_speed` and `set_repeating` hold the time
+up to their reading, so steps that came due before a pause are still issued during it.
 
 `Ratio(numerator, denominator = 1)` is an exact fraction in lowest terms, and you can read both
 fields. It takes a `Count` (0 or more) and a `Positive` (1 or more). A number outside its type's range
@@ -120,19 +144,20 @@ Only whole steps are dropped, so the limit never moves the fraction. The time th
 `frame.dropped` times `step`.
 
 ## Refusals
-`advance`, `pause`, `resume`, `set_speed` and `seek` can fail with a `Refusal`, and then nothing has
-changed. If several apply, you get the first in this table.
+`advance`, `pause`, `resume`, `set_speed`, `set_repeating` and `seek` can fail with a `Refusal`, and
+then nothing has changed. If several apply, you get the first in this table.
 
 | Refusal | When | What to do |
 |-|-|-|
 | `clock_ran_backwards` | The reading is less than the last one. | Skip the frame and let the clock catch up, or call `reset_clock`. |
 | `too_many_steps` | 2^63 or more steps would be due. | Advance in stages, or call `reset_clock` to skip the gap. |
 | `unrepresentable_speed` | Counting exactly would need numbers too large for an Int. | Keep the speed that you have, or choose a simpler one. |
-| `no_recording` | It's a seek, and the pacer has no recording. | Start a pacer that has one. |
+| `no_recording` | It's a `seek` or a `set_repeating`, and the pacer has no recording. | Start a pacer that has one. |
 | `outside_recording` | A seek's target is below 0 or above the length. | Choose a target from 0 to the length. |
 
-A `pause`, `resume`, `set_speed` or `seek` that's refused hasn't happened, so don't just skip it. If
-its reading ran backwards, as an input event's timestamp can, make the call again at `last_reading`.
+A `pause`, `resume`, `set_speed`, `set_repeating` or `seek` that's refused hasn't happened, so don't
+just skip it. If its reading ran backwards, as an input event's timestamp can, make the call again at
+`last_reading`.
 
 The exact rule for speeds is this. Let the step be a/b in lowest terms, and let N be the least common
 denominator of b×speed and b×(the ticks held). The speed is refused if a×N, b×N or b×N×speed doesn't
@@ -150,9 +175,11 @@ For every setting, recording, reading, speed and target:
   recording's end, equals the steps issued plus the time held, dropped and discarded by seeks. Paused
   time adds nothing.
 - The position is always the last seek's target, or 0, plus the steps issued and dropped since, less
-  the length for each wrap. It's below the length on a repeating recording. One that stops never wraps,
-  and its position plus the time held never passes the length. It's finished exactly when the position
-  equals the length.
+  the length for each wrap, including one at a switch that a frame has yet to report. It never passes
+  the length, and it's below the length on a repeating recording. One that stops only makes the wraps
+  that came due while it repeated, and with the length taken off for each that's still to come, its
+  position plus the time held never passes the length. It's finished exactly when the position equals
+  the length.
 - Two pacers that get the same calls, one with extra readings in between, agree whenever they have
   the same `last_reading`: on the fraction, and on the total of steps issued, waiting, dropped and
   discarded. If they have the same backlog, they agree on the position too. So once both have accepted
@@ -160,8 +187,9 @@ For every setting, recording, reading, speed and target:
   discarded, unless the limit dropped some or is holding some back. Each seek discards the same
   fraction from both, and they agree on which speeds can be represented. This goes on holding after
   refused calls, and stops in just two cases, where an extra reading can matter:
-  - It decides whether a `pause`, `resume`, `set_speed` or `seek` can take its reading. One that's
-    dated before the extra reading now runs backwards, and one with 2^63 steps due may now have fewer.
+  - It decides whether a `pause`, `resume`, `set_speed`, `set_repeating` or `seek` can take its
+    reading. One that's dated before the extra reading now runs backwards, and one with 2^63 steps due
+    may now have fewer.
   - It leaves them with different last readings at a `reset_clock` while they're unpaused. A reset
     forgets the time since the last reading.
 - A frame has at most `max_steps`, and leaves at most `max_backlog`. No step is put off unless the
@@ -173,7 +201,7 @@ For every setting, recording, reading, speed and target:
   values are equal.
 - A refused call changes nothing. `advance`, `pause`, `resume` and a change to normal speed are
   refused exactly when the reading runs backwards or leaves 2^63 or more steps due. A recording that
-  stops never has that many due.
+  stops never has that many due, once frames have reported any wraps from before it was turned off.
 - Any other speed is refused for those reasons, or by the exact rule above, and never otherwise.
   That rule asks for no more than a `Pacer`'s fields need: if any pacer with your settings could hold
   the same time at that speed, yours accepts it.
@@ -183,6 +211,14 @@ For every setting, recording, reading, speed and target:
   the target is outside it. One that's accepted reports exactly the time held at its reading, holds
   none afterward, and leaves the speed and the pause alone. At that reading, the pacer accepts just the
   speeds that a new one would.
+- A switch of repeating is refused for its reading just as a pause is, and otherwise only if there's no
+  recording. One that's accepted reads back as you chose, holds exactly the time that counted by its
+  reading, and leaves the speed and the pause alone. It only moves the position if it turns a finished
+  recording on, and then to 0. Turned off, the recording stops at the end of the lap that the reading
+  falls in.
+- Choosing what's already chosen does exactly what pausing a paused pacer, or resuming a running one,
+  does.
+- A pacer that's never switched keeps its settings, and each frame reports just its own steps' wraps.
 - The `Refusal` is the first in the table that applies.
 - `reset_clock` changes nothing but the last reading.
 - You can't get stuck. At the last reading, `advance` and a change to normal speed always succeed.

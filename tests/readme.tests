@@ -14,6 +14,18 @@ test "the example gives the answers in its comments" {
   expect pace.advance(6010) == Frame { steps: 5, dropped: 10, fraction: Ratio(3, 10) }
 }
 
+test "the loop button gives the answers in its comments" {
+  var pace =
+    Pacer(0, Settings { step: Ratio(10), max_steps: 5, recording: Recording { length: 4 } })
+  pace.set_repeating(12, not pace.is_repeating())
+  expect pace.advance(53) == Frame { steps: 5, dropped: 0, fraction: Ratio(3, 10), wraps: 1 }
+  expect pace.is_repeating() and pace.position() == 1
+
+  pace.set_repeating(55, not pace.is_repeating())
+  expect pace.advance(200) == Frame { steps: 3, dropped: 0, fraction: Ratio(0) }
+  expect not pace.is_repeating() and pace.position() == 4 and pace.is_finished()
+}
+
 test "a fraction that's just under 1 can round to a float of 1" {
   var pace = Pacer(0, Settings { step: Ratio(1_000_000_000), max_steps: 5 })
   pace.set_speed(999_999_999, Ratio(999_999_999, 1_000_000_000))
