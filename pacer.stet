@@ -362,7 +362,10 @@ fn Pacer.parts_per_step(self) -> Positive { @settings.step.numerator * @scale }
 // How many more steps come out before the recording stops, or none if nothing will stop.
 fn Pacer.steps_to_end(self) -> i128? {
   recording = try @settings.recording
-  if recording.repeats { none } else { (i128(@wraps_owed) + 1) * recording.length - @playhead }
+  if recording.repeats { return none }
+
+  to_next_end = recording.length - @playhead
+  if @wraps_owed == 0 { to_next_end } else { to_next_end + i128(@wraps_owed) * recording.length }
 }
 
 // Returns where some steps take the playhead, and how many times it wraps on the way.
@@ -380,7 +383,7 @@ fn move_on(
 
   // The sum needn't fit in an Int until it's wrapped.
   reach = i128(playhead) + steps
-  if not repeats and wraps_owed == 0 { return (Int(reach), 0) }
+  if (not repeats and wraps_owed == 0) or reach < length { return (Int(reach), 0) }
 
   // A wrap that a frame's count has no room for waits for the next frame.
   var wraps = min(reach / length, Int.max_value())
@@ -416,7 +419,8 @@ fn Pacer.rescale(edit self, speed: Ratio) fails Refusal {
 }
 
 // Adds the time since the last reading to the time that's held, up to where the recording stops.
-fn Pacer.accrue(edit self, now: Int) fails Refusal {
+// Without `inline`, a frame takes about a quarter longer.
+inline fn Pacer.accrue(edit self, now: Int) fails Refusal {
   claim succeeds == (old self).can_read(now)
   claim if fails refusal { refusal == (old self).reason_to_refuse(now) }
   claim if succeeds { is_accounted_for(old self, self, now, released: 0) } by {
@@ -433,6 +437,7 @@ fn Pacer.accrue(edit self, now: Int) fails Refusal {
   parts = @parts + ticks * @rate
   due = @backlog + parts / @parts_per_step()
   if @steps_to_end() is some(left) and due >= left {
+    proof readable_at_end(self, now, left)
     @backlog = Int.of(left) else fail :too_many_steps
     @parts = 0
   } else {

@@ -109,6 +109,21 @@ internal proof fn readable_in_parts(start: Pacer, now: Int) {
   }
 }
 
+// Once the end is due, only the steps that are left before it can be too many.
+proof fn readable_at_end(start: Pacer, now: Int, left: Int) {
+  spec per_step = start.settings.step.numerator * start.scale
+
+  require now >= start.last_reading, start.parts_by(now) >= left * per_step
+  require start.settings.recording is some(recording)
+    and not recording.repeats
+    and left == recording.length - start.into_last_lap()
+
+  claim start.can_read(now) == (left < 1 << 63)
+
+  readable_in_parts(start, now)
+  scaling_keeps_order(left, 1 << 63, per_step)
+}
+
 proof fn compares_in_parts(start: Pacer, now: Int, steps: Int) {
   spec step = start.settings.step
   spec total = start.held().plus(start.earned_by(now))
