@@ -93,7 +93,6 @@ pub proof fn counts_whole_units(n: Int, part: Exact, unit: Exact, total: Exact) 
 
   spec top = total.top * unit.bottom
   spec bottom = total.bottom * unit.top
-  prove (top - n * bottom) * part.bottom == part.top * bottom
   prove 0 <= top - n * bottom < bottom
 }
 

@@ -29,15 +29,11 @@ proof fn accruing_adds_up(before: Pacer, after: Pacer, now: Int) {
   if before.settings.recording is some(recording) and not recording.repeats {
     spec left = recording.length - before.into_last_lap()
     compares_in_parts(before, now, left)
-    if before.parts_by(now) >= left * step.top * before.scale {
-      holds_whole_steps(after, left)
-      prove before.held_at(now) == whole(left).times(step)
-    }
+    if before.parts_by(now) >= left * step.top * before.scale { holds_whole_steps(after, left) }
   }
 
   if before.parts_at(now) == before.parts_by(now) {
     spec total = before.held().plus(before.earned_by(now))
-    prove total.top == after.held().top * before.speed.denominator
     prove after.held().equals(total)
   }
 
@@ -58,11 +54,6 @@ proof fn holds_at_most(subject: Pacer, steps: Int) {
   claim subject.held().is_at_most(whole(steps).times(step.exact()))
 
   prove subject.parts_held() <= steps * step.numerator * subject.scale
-  scaling_keeps_order(
-    steps * step.numerator * subject.scale,
-    subject.parts_held(),
-    step.denominator,
-  )
 }
 
 proof fn discarding_adds_up(before: Pacer, accrued: Pacer, now: Int) {
@@ -121,7 +112,6 @@ proof fn readable_at_end(start: Pacer, now: Int, left: Int) {
   claim start.can_read(now) == (left < 1 << 63)
 
   readable_in_parts(start, now)
-  scaling_keeps_order(left, 1 << 63, per_step)
 }
 
 proof fn compares_in_parts(start: Pacer, now: Int, steps: Int) {

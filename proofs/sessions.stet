@@ -159,11 +159,6 @@ proof fn carry_over(time: Exact, line: Timeline, last: Int, next: Timeline) {
   claim time.equals(next.counted_by(next.reading))
 
   prove next.time.equals(next.time_at(next.reading))
-
-  if line.settings.recording is some(recording) and not recording.repeats {
-    spec end = whole(recording.length - line.into_last_lap()).times(line.settings.step.exact())
-    exact.limit_both(next.time, next.time_at(next.reading), end)
-  }
 }
 
 proof fn follows_a_switch(
@@ -189,7 +184,6 @@ proof fn follows_a_switch(
   exact.add_to_both(after.held(), before.held_at(now), paid)
   exact.transitive(total, before.held_at(now).plus(paid), next.time)
   prove next.time.equals(next.time_at(now))
-  exact.transitive(total, next.time, next.time_at(now))
   if after.settings.recording is some(recording) and not repeats {
     // Both count the same whole steps by now, so they agree on which lap is the last.
     in_steps(after.held(), after.backlog, after.fraction().exact(), tally.released, step, next.time)
@@ -205,7 +199,7 @@ proof fn follows_a_switch(
 
     prove tally.wraps + after.owed() == next.laps
 
-    // None of the time so far is past the new end.
+    // What `position` claims shows that none of the time so far is past the new end.
     spec left = recording.length - after.into_last_lap()
     prove after.position() is not none
     prove after.held().is_at_most(whole(left).times(step))
@@ -228,15 +222,6 @@ proof fn within_limit(time: Exact, limit: Int, shift: Int, unit: Exact, total: E
   claim shifted.equals(total.at_most(end))
 
   shift_limit(time, limit, shift, unit)
-  prove time.equals(time.at_most(whole(limit).times(unit)))
-  exact.add_to_both(time, time.at_most(whole(limit).times(unit)), whole(shift).times(unit))
-  exact.transitive(
-    shifted,
-    time.at_most(whole(limit).times(unit)).plus(whole(shift).times(unit)),
-    shifted.at_most(end),
-  )
-  exact.limit_both(shifted, total, end)
-  exact.transitive(shifted, shifted.at_most(end), total.at_most(end))
 }
 
 proof fn keeps_following(
@@ -309,11 +294,6 @@ proof fn agree_on_speeds(
     spec step = line.settings.step
     looks_ahead(a, line, a_tally, now)
     looks_ahead(b, line, b_tally, now)
-    exact.transitive(
-      with_steps(a.held_at(now), a_tally.released, line.settings),
-      line.counted_by(now),
-      with_steps(b.held_at(now), b_tally.released, line.settings),
-    )
     move_payment(a.held_at(now), a_tally.released, b.held_at(now), b_tally.released, step.exact())
     pacer.same_speeds(
       step,
