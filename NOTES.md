@@ -3,9 +3,9 @@
 ## Open questions about the spec
 - **What if repeating is turned off while the steps that are waiting already reach the end?** A pacer
   that was read more often has wrapped by then, so by rule 2 these steps still wrap as they come out,
-  and it stops at the end of the lap that the switch fell in. Until they have, it reads as off but
-  isn't yet "one that stops" in rule 11's sense. Stopping at the first end would lose steps and the
-  fraction, and make the replay depend on the frame rate.
+  and it stops at the end of the lap that the switch fell in. Until they have, the position plus the
+  time held passes the length though it reads as off, so rule 11's last sentence is new. Stopping at
+  the first end would lose steps and the fraction, and make the replay depend on the frame rate.
 - **What if repeating is turned on when the recording has finished?** By rule 11 the position can't
   stay at the length, so it wraps to 0 at once. The next frame reports that wrap, as it would if the
   last steps had still been waiting. Turning it off again doesn't undo it.
