@@ -105,8 +105,9 @@ by your last choice, which is also in `settings.recording`.
   for nothing. If it had finished, the position wraps to 0 at once, and the next frame reports that
   wrap, unless a seek comes first.
 - **Turned off,** it plays to the end of the lap that the switch's reading falls in, and finishes there.
-  Steps that came due before the switch still wrap, so a later frame can have `wraps`. If the reading
-  is exactly at an end, it has just wrapped, and has a whole lap to go.
+  Steps that came due before the switch still wrap, so a later frame can have `wraps`, and until then
+  a reading can still be `too_many_steps` ahead. If the switch's reading is exactly at an end, it has
+  just wrapped, and has a whole lap to go.
 
 ## Calls
 | Call | What it does |
