@@ -171,57 +171,68 @@ never grows past it. Normal speed can always be represented. A seek clears the r
 reaching the end of a recording that stops.
 
 ## What's proved
-For every setting, recording, reading, speed and target:
-- Over any series of calls, unpaused time, scaled by the speed then in force, less any past a stopping
-  recording's end, equals the steps issued plus the time held, dropped and discarded by seeks. Paused
-  time adds nothing.
-- The position is always the last seek's target, or 0, plus the steps issued and dropped since, less
-  the length for each wrap, including one at a switch that a frame has yet to report. It never passes
-  the length, and it's below the length on a repeating recording. One that stops only makes the wraps
-  that came due while it repeated, and with the length taken off for each that's still to come, its
-  position plus the time held never passes the length. It's finished exactly when the position equals
-  the length.
-- Two pacers that get the same calls, one with extra readings in between, agree whenever they have
-  the same `last_reading`: on the fraction, and on the total of steps issued, waiting, dropped and
-  discarded. If they have the same backlog, they agree on the position too. So once both have accepted
-  an `advance` at the same reading, they have the same position and the same total of steps issued and
-  discarded, unless the limit dropped some or is holding some back. Each seek discards the same
-  fraction from both, and they agree on which speeds can be represented. This goes on holding after
-  refused calls, and stops in just two cases, where an extra reading can matter:
-  - It decides whether a `pause`, `resume`, `set_speed`, `set_repeating` or `seek` can take its
-    reading. One that's dated before the extra reading now runs backwards, and one with 2^63 steps due
-    may now have fewer.
-  - It leaves them with different last readings at a `reset_clock` while they're unpaused. A reset
-    forgets the time since the last reading.
+These hold for every setting, recording, reading, speed and target. The *time held* is the backlog
+plus the fraction.
+
+**Time and frames**
+- No time is lost or invented. Over any series of calls, the time that counts equals the steps issued
+  plus the time held, dropped and discarded by seeks. What counts is unpaused time, scaled by the speed
+  then in force, up to the end of a recording that stops.
+- `reset_clock` changes nothing but the last reading, so the gap that it skips never counts.
 - A frame has at most `max_steps`, and leaves at most `max_backlog`. No step is put off unless the
   frame is full, and none is dropped unless the backlog is full too. With a `max_backlog` of
   `Int.max_value()`, none is ever dropped.
 - During a pause, `advance` only deals with steps that were already due, and the fraction stays put.
 - The fraction is at least 0 and less than 1.
-- A `Ratio` has the value that you gave it, in lowest terms, and two are `==` exactly when their
-  values are equal.
-- A refused call changes nothing. `advance`, `pause`, `resume` and a change to normal speed are
-  refused exactly when the reading runs backwards or leaves 2^63 or more steps due. A recording that
-  stops never has that many due, once frames have reported any wraps from before it was turned off.
-- Any other speed is refused for those reasons, or by the exact rule above, and never otherwise.
-  That rule asks for no more than a `Pacer`'s fields need: if any pacer with your settings could hold
-  the same time at that speed, yours accepts it.
-- Speeds from one scale never pile up. If each is `Ratio(n, D)` for the same D, one for which a×D,
-  b×D and b×n fit in an Int is never an `unrepresentable_speed`, however long the session.
-- A seek is refused for its reading just as a pause is, and otherwise only if there's no recording or
-  the target is outside it. One that's accepted reports exactly the time held at its reading, holds
-  none afterward, and leaves the speed and the pause alone. At that reading, the pacer accepts just the
-  speeds that a new one would.
-- A switch of repeating is refused for its reading just as a pause is, and otherwise only if there's no
-  recording. One that's accepted reads back as you chose, holds exactly the time that counted by its
-  reading, and leaves the speed and the pause alone. It only moves the position if it turns a finished
-  recording on, and then to 0. Turned off, the recording stops at the end of the lap that the reading
-  falls in.
+
+**Reading often or seldom.** Give two pacers the same calls, and one of them extra calls of `advance`
+in between. Some of the calls may be refused.
+- Whenever they have the same `last_reading`, they have the same fraction, and their steps issued,
+  waiting, dropped and discarded add up to the same sum. If they have the same backlog, they have the
+  same position too.
+- So after a frame at the same reading, they have the same position, and the same sum of steps issued
+  and discarded, unless the limit dropped some or is holding some back.
+- Each seek discards the same fraction from both, and they agree on which speeds can be represented.
+
+Only the sums have to match. A seek may discard steps from one that the other has already issued, and
+then their counts of wraps can differ too. And an extra reading can part them for good, in just two ways:
+- Only one of them can take the reading of a `pause`, `resume`, `set_speed`, `set_repeating` or
+  `seek`. Either it's dated before the extra reading, or the extra one saved it from `too_many_steps`.
+- They have different last readings at a `reset_clock` while unpaused, so they skip different gaps.
+
+**Recordings**
+- The position is where the last seek landed, or 0, plus the steps issued and dropped since, less the
+  length for each wrap. A wrap that `set_repeating` makes counts at once, before a frame reports it.
+- The position never passes the length, and it's below the length while repeating is on. The recording
+  is finished exactly when the position equals the length.
+- With repeating off, it only makes the wraps that came due while it was on, and it holds no time past
+  the end where it will stop.
+- A seek reports exactly the time held at its reading, and holds none afterward.
+- `set_repeating` reads back as you chose, and keeps all the time that counted by its reading. It only
+  moves the position if it turns repeating on for a finished recording, and then to 0. Turned off, the
+  recording stops at the end of the lap that the reading falls in.
+- Neither a seek nor `set_repeating` changes the speed or the pause.
 - Choosing what's already chosen does exactly what pausing a paused pacer, or resuming a running one,
   does.
-- A pacer that's never switched keeps its settings, and each frame reports just its own steps' wraps.
-- The `Refusal` is the first in the table that applies.
-- `reset_clock` changes nothing but the last reading.
+- If you never call `set_repeating`, the settings never change, and each frame reports just its own
+  steps' wraps.
+
+**Speeds**
+- A speed is `unrepresentable_speed` exactly when the rule under [Refusals](#refusals) says so, and
+  normal speed never is. That rule keeps room to return to normal speed, so it can refuse a speed that
+  would otherwise fit.
+- Speeds from one scale never pile up. Say that the step is a/b, and every speed is `Ratio(n, D)` for
+  the same D. Then a speed can be represented if a×D, b×D and b×n fit in an Int, however long the session.
+- At a seek's reading, the pacer accepts just the speeds that a new one would.
+- A `Ratio` has the value that you gave it, in lowest terms, and two are `==` exactly when their
+  values are equal.
+
+**Refusals**
+- A call is refused exactly when a row of the table of refusals applies to it, and you get the first
+  that does.
+- A refused call changes nothing.
+- No reading is `too_many_steps` for a recording that stops, once frames have reported any wraps from
+  before repeating was turned off.
 - You can't get stuck. At the last reading, `advance` and a change to normal speed always succeed.
   With no backlog, so does `advance` one tick later.
 - No call panics, given arguments that fit their types.
