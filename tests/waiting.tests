@@ -1,0 +1,63 @@
+// Steps that are waiting, and how to throw them away. Unless a test says otherwise, a step is 10
+// ticks and the limit is 5. The backlog may be of any size.
+import pacer { Count, Discarded, Frame, Pacer, Ratio, Recording, Settings }
+
+const largest = Int.max_value()
+const smallest = Int.min_value()
+
+fn lossless(recording: Recording? = none, step: Ratio = Ratio(10)) -> Pacer {
+  Pacer(0, Settings { step, max_steps: 5, max_backlog: largest, recording })
+}
+
+fn frame(steps: Count, fraction: Ratio) -> Frame { Frame { steps, dropped: 0, fraction } }
+
+fn discarded(steps: Count, fraction: Ratio) -> Discarded { Discarded { steps, fraction } }
+
+test "without a recording, a seek to 0 throws away the backlog from a stray reading" {
+  var pace = lossless()
+  expect pace.advance(100).steps == 5 and pace.advance(3_600_000).steps == 5
+  pace.reset_clock(110)
+  expect pace.seek(115, 0) == discarded(359_990, Ratio(1, 2))
+  expect pace.advance(127) == frame(1, Ratio(1, 5)) and pace.backlog == 0
+  expect pace.position() is none and not pace.is_finished() and not pace.is_repeating()
+}
+
+test "without a recording, only a seek to 0 is accepted, and it leaves the speed and the pause" {
+  var pace = lossless()
+  pace.set_speed(0, Ratio(1, 2))
+  pace.pause(25)
+  before = pace
+  expect pace.seek(20, 0) fails :clock_ran_backwards
+  expect pace.seek(30, each(1, -1, largest, smallest)) fails :no_recording
+  expect pace.set_repeating(30, each(false, true)) fails :no_recording
+  expect pace == before
+
+  expect pace.seek(30, 0) == discarded(1, Ratio(1, 4))
+  expect pace.is_paused and pace.speed == Ratio(1, 2)
+  pace.resume(40)
+  expect pace.advance(70) == frame(1, Ratio(1, 2))
+}
+
+test "without a recording, a seek's reading can be too far ahead, and the most that fits isn't" {
+  var pace = lossless(step: Ratio(1))
+  pace.reset_clock(-1)
+  expect pace.seek(largest, each(0, 1)) fails :too_many_steps
+  expect pace.seek(largest - 1, 0) == discarded(largest, Ratio(0))
+}
+
+test "without a recording, a seek clears the remainders that ruled out a speed" {
+  var pace = lossless(step: Ratio(1_000_000_000, 60))
+  for now, denominator in [1001, 1003, 1007] { pace.set_speed(now, Ratio(1000, denominator)) }
+  expect pace.set_speed(3, Ratio(1000, 1009)) fails :unrepresentable_speed
+  _ = pace.seek(3, 0)
+  expect pace.set_speed(3, Ratio(1000, 1009)) succeeds
+}
+
+test "without a recording, a seek discards the steps that more frames would have issued" {
+  var often = lossless(), seldom = lossless()
+  expect often.advance(12).steps == 1 and often.advance(31).steps == 2
+  expect often.seek(47, 0) == discarded(1, Ratio(7, 10))
+  expect seldom.seek(47, 0) == discarded(4, Ratio(7, 10))
+  expect often.advance(70) == frame(2, Ratio(3, 10))
+  expect seldom.advance(70) == frame(2, Ratio(3, 10))
+}
