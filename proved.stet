@@ -329,6 +329,17 @@ pub fn a_seek_clears_the_way_for_speeds(
   attempt(edit subject, event).refusal == attempt(edit fresh, event).refusal
 }
 
+// Any pacer can throw away all that's waiting without moving, by a seek to its position, or to 0 if
+// it has none. That works at its last reading, and at any other that a frame could take.
+pub fn what_is_held_can_always_be_thrown_away(edit subject: Pacer, now: Int) {
+  proved require now == subject.last_reading or subject.can_read(now)
+  claim succeeds and subject.backlog == 0 and subject.fraction().numerator == 0
+  claim subject.position() == (old subject).position()
+
+  proof pacer.readable_in_parts(subject, subject.last_reading)
+  _ = subject.seek(now, subject.position() else 0)
+}
+
 // Choosing what's already chosen has the same answer and the same effect as pausing a paused pacer,
 // or resuming one that's running.
 pub fn choosing_again_is_harmless(subject: Pacer, now: Int) -> ProofOnly<Bool> {

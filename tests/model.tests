@@ -47,8 +47,8 @@ fn Model.answer(edit self, now: Int, call: Call) -> Answer {
     return :refused(:unrepresentable_speed)
   }
 
-  if call is :seek(target) {
-    recording = @recording else return :refused(:no_recording)
+  if call is :seek(target) and target != 0 and @recording is none { return :refused(:no_recording) }
+  if call is :seek(target) and @recording is some(recording) {
     if target < 0 or target > recording.length { return :refused(:outside_recording) }
     @position = if recording.repeats { target % recording.length } else { target }
     @steps_left = if recording.repeats { none } else { recording.length - target }
@@ -233,7 +233,7 @@ type Short = Int where 1 <= it <= 40
 
 // A target that's drawn freely is seldom in a short recording, so this moves it to one that's
 // inside or just outside.
-fn near(length: Short, call: Call) -> Call {
+fn near(length: Count, call: Call) -> Call {
   if call is :seek(target) { :seek(target.floor_mod(length + 3) - 1) } else { call }
 }
 
@@ -253,6 +253,21 @@ test "it agrees with the model on a short recording" (
 
   recording = Recording { length, repeats }
   compare(0, Settings { step: Ratio(step.0, step.1), max_steps, max_backlog, recording }, calls)
+}
+
+test "it agrees with the model on seeks to 0 and next to it, with no recording" (
+  step: (Several, Several),
+  max_steps: Several,
+  max_backlog: Count,
+  actions: List<(Wait, Action, Few, Several)>,
+) {
+  var now = 0, calls = List<(Int, Call)>()
+  for (wait, action, above, below) in actions {
+    now += wait
+    calls.push((now, near(length: 0, call: call_for(action, Ratio(above, below)))))
+  }
+
+  compare(0, Settings { step: Ratio(step.0, step.1), max_steps, max_backlog }, calls)
 }
 
 // A lap is 4 ticks, so the calls come at the same reading, exactly at an end, and past one.
