@@ -34,7 +34,11 @@
 12. Turning repeating on or off takes effect at its reading. It issues and drops no steps, and leaves
     the speed, the pause and the fraction as they are then. Choosing what's already chosen is
     harmless, as pausing twice is.
-13. A pacer that I never switch gives the same answers as it did before there was a switch.
+13. A pacer that I never switch gives the same answers as it did before there was a switch, apart
+    from accepting a seek to 0 with no recording.
+14. I can always throw a backlog away, by a seek to the position, or to 0 if there's no recording.
+    After any seek nothing is held, and it has reported exactly what was. Rules 1, 2 and 7 cover
+    seeks with no recording too.
 
 ## Decided by the owner
 - A step may be any fraction of ticks above zero.
@@ -45,8 +49,8 @@
 - Rule 2 has exceptions. An extra reading matters if a later pause, resume, speed change, seek or
   switch of repeating is dated before it (which is then refused), if it saves one of those from having
   2^63 steps due, or if `reset_clock` comes next while unpaused.
-- A seek or a switch on a pacer that has no recording is refused as `no_recording`, once its reading
-  has been checked.
+- On a pacer that has no recording, a seek to 0 does what any seek does, and there's still no position.
+  Any other target, and any switch, is refused as `no_recording`, once its reading has been checked.
 - A seek goes by the last choice of repeating, so the length means 0 only while that's on.
 - Only what fits in an Int has to be representable, so the remainders of earlier speeds may rule out
   an ordinary one.

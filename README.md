@@ -85,6 +85,8 @@ fn main() {
 - **A seek** goes to any position from 0 to the length, which means 0 if it repeats. It counts the time
   up to its reading, and then discards all that's held, so there's no backlog and the fraction is 0. It
   leaves the speed and the pause as they were. Discarded steps never move the position or wrap.
+- **Without a recording,** a seek to 0 discards in just the same way, so any pacer can throw its backlog
+  away. There's still no position, and any other target is refused.
 
 ## Turning repeating on and off
 For a loop button, call `set_repeating` when it's pressed, and draw it from `is_repeating()`:
@@ -117,7 +119,7 @@ by your last choice, which is also in `settings.recording`.
 | `pause(now)`, `resume(now)` | Stops or starts counting time at `now`. Doing either twice is harmless. |
 | `set_speed(now, speed)` | Scales the time after `now` by a `Ratio`, from zero up. A paused pacer stays paused. |
 | `set_repeating(now, repeats)` | Turns repeating on or off at `now`. Choosing what's already chosen is harmless. |
-| `seek(now, target)` | Jumps to a position. Returns the time that it `Discarded`, as whole `steps` and a `fraction` of one. |
+| `seek(now, target)` | Jumps to a position. With no recording, the target has to be 0. Returns the time that it `Discarded`, as whole `steps` and a `fraction` of one. |
 | `reset_clock(now)` | Carries on from a clock that was reset, as if `now` were the moment of the last reading. |
 | `backlog`, `fraction()` | The time that's held: whole steps that are due, and part of the next. |
 | `position()` | How many steps into the recording it is, or none if there's no recording. |
@@ -153,7 +155,7 @@ then nothing has changed. If several apply, you get the first in this table.
 | `clock_ran_backwards` | The reading is less than the last one. | Skip the frame and let the clock catch up, or call `reset_clock`. |
 | `too_many_steps` | 2^63 or more steps would be due. | Advance in stages, or call `reset_clock` to skip the gap. |
 | `unrepresentable_speed` | Counting exactly would need numbers too large for an Int. | Keep the speed that you have, or choose a simpler one. |
-| `no_recording` | It's a `seek` or a `set_repeating`, and the pacer has no recording. | Start a pacer that has one. |
+| `no_recording` | It's a `set_repeating`, or a `seek` to anything but 0, and the pacer has no recording. | Start a pacer that has one. To throw a backlog away, seek to 0. |
 | `outside_recording` | A seek's target is below 0 or above the length. | Choose a target from 0 to the length. |
 
 A `pause`, `resume`, `set_speed`, `set_repeating` or `seek` that's refused hasn't happened, so don't
@@ -207,7 +209,8 @@ then their counts of wraps can differ too. And an extra reading can part them fo
   is finished exactly when the position equals the length.
 - With repeating off, it only makes the wraps that came due while it was on, and it holds no time past
   the end where it will stop.
-- A seek reports exactly the time held at its reading, and holds none afterward.
+- A seek, with or without a recording, reports exactly the time held at its reading, and holds none
+  afterward. Without one, there's still no position, and it's neither finished nor repeating.
 - `set_repeating` reads back as you chose, and keeps all the time that counted by its reading. It only
   moves the position if it turns repeating on for a finished recording, and then to 0. Turned off, the
   recording stops at the end of the lap that the reading falls in.
@@ -235,6 +238,8 @@ then their counts of wraps can differ too. And an extra reading can part them fo
   before repeating was turned off.
 - You can't get stuck. At the last reading, `advance` and a change to normal speed always succeed.
   With no backlog, so does `advance` one tick later.
+- You can always throw away what's held. A seek to the position, or to 0 if there's none, succeeds at
+  the last reading and at any other that `advance` could take, and leaves the position as it was.
 - No call panics, given arguments that fit their types.
 
 The claims are in [proved.stet](proved.stet), [pacer.stet](pacer.stet) and [ratio.stet](ratio.stet).

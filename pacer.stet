@@ -316,16 +316,17 @@ pub fn Pacer.set_repeating(edit self, now: Int, repeats: Bool) fails Refusal {
 }
 
 // Jumps to a position from 0 to the recording's length, and discards all the time that's held at
-// `now`. If the recording repeats, its length means 0.
+// `now`. If the recording repeats, its length means 0. If there's no recording, the only target is
+// 0, and it just discards.
 pub fn Pacer.seek(edit self, now: Int, target: Int) -> Discarded fails Refusal {
-  claim succeeds == ((old self).can_read(now) and @settings.has_position(target))
+  claim succeeds == ((old self).can_read(now) and @settings.can_seek_to(target))
   claim if fails refusal { refusal == (old self).reason_to_refuse_seek(now) }
   claim if fails { identical(self, old self) }
   claim @settings == old @settings and @speed == old @speed and @is_paused == old @is_paused
   claim if succeeds {
     @last_reading == now
       and @played() == @settings.landing_for(target)
-      and @position() == @played()
+      and @position() == @settings.recording.map(_ => @played())
       and @owed() == 0
   }
 
@@ -339,10 +340,14 @@ pub fn Pacer.seek(edit self, now: Int, target: Int) -> Discarded fails Refusal {
   // A bad reading is reported before a bad target, so this works on a copy.
   var accrued = copy self
   accrued.accrue(now)
-  recording = @settings.recording else fail :no_recording
-  if not 0 <= target <= recording.length { fail :outside_recording }
+  playhead = if @settings.recording is some(recording) {
+    if not 0 <= target <= recording.length { fail :outside_recording }
+    if recording.repeats and target == recording.length { 0 } else { target }
+  } else {
+    if target != 0 { fail :no_recording }
+    0
+  }
 
-  playhead = if recording.repeats and target == recording.length { 0 } else { target }
   proof discarding_adds_up(self, accrued, now)
   self = Pacer { ..accrued, backlog: 0, parts: 0, playhead, wraps_owed: 0 }
   Discarded { steps: accrued.backlog, fraction: accrued.fraction() }
@@ -504,10 +509,12 @@ pub spec fn Settings.cut_at_end(self, time: Exact, start: Int) -> Exact {
   time
 }
 
-// Whether a seek may go to `target`.
+// Whether `target` is a position in the recording.
 pub spec fn Settings.has_position(self, target: Int) -> Bool {
   @recording is some(recording) and 0 <= target <= recording.length
 }
+
+pub spec fn Settings.can_seek_to(self, target: Int) -> Bool { target == 0 or @has_position(target) }
 
 // The position after a seek to `target`.
 pub spec fn Settings.landing_for(self, target: Int) -> Int {

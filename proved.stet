@@ -390,7 +390,7 @@ spec fn accepts(subject: Pacer, event: Event) -> Bool {
     :advance | :pause | :resume => subject.can_read(event.now)
     :set_speed(speed) => subject.can_read(event.now) and subject.can_represent(event.now, speed)
     :set_repeating(_) => subject.can_read(event.now) and subject.settings.recording is not none
-    :seek(target) => subject.can_read(event.now) and subject.settings.has_position(target)
+    :seek(target) => subject.can_read(event.now) and subject.settings.can_seek_to(target)
     :reset_clock => true
   }
 }

@@ -21,7 +21,7 @@ fn frame(steps: Count, fraction: Ratio, dropped: Count = 0, wraps: Count = 0) ->
 
 fn discarded(steps: Count, fraction: Ratio) -> Discarded { Discarded { steps, fraction } }
 
-test "a pacer without a recording has no position, never finishes and can't seek" {
+test "a pacer without a recording has no position, never finishes and can't seek past 0" {
   var pace = Pacer(0, Settings { step: Ratio(10), max_steps: 5 })
   expect pace.position() is none and not pace.is_finished()
   expect pace.advance(1004) == frame(5, Ratio(2, 5), dropped: 95)
@@ -29,7 +29,7 @@ test "a pacer without a recording has no position, never finishes and can't seek
 
   before = pace
   expect pace.seek(1003, 0) fails :clock_ran_backwards
-  expect pace.seek(1020, 0) fails :no_recording
+  expect pace.seek(1020, 1) fails :no_recording
   expect pace == before
 }
 
