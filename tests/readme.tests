@@ -26,6 +26,28 @@ test "the loop button gives the answers in its comments" {
   expect not pace.is_repeating() and pace.position() == 4 and pace.is_finished()
 }
 
+const readme: [u8] = embed "../README.md"
+
+// The text from a heading of README.md to the next, as one line.
+fn section(title: Str) -> Text {
+  after = readme.utf8_lossy().cut_text("\n## {title}\n").1 else panic("there's no such heading")
+  after.cut_text("\n## ").0.words().list().join(" ")
+}
+
+test "where a backlog is recommended, there's a cure for buttons that seem dead, and it works" {
+  expect section("Settings").contains("pace.seek(now, pace.position() else 0)")
+
+  recording: Recording? = each(Recording { length: 100 }, none)
+  var pace =
+    Pacer(0, Settings { step: Ratio(10), max_steps: 5, max_backlog: Int.max_value(), recording })
+  _ = pace.advance(230)
+  now = 234
+  _ = pace.seek(now, pace.position() else 0)
+  pace.pause(now)
+  expect pace.advance(1000) == Frame { steps: 0, dropped: 0, fraction: Ratio(0) }
+  expect pace.position() == recording.map(_ => 5)
+}
+
 test "a fraction that's just under 1 can round to a float of 1" {
   var pace = Pacer(0, Settings { step: Ratio(1_000_000_000), max_steps: 5 })
   pace.set_speed(999_999_999, Ratio(999_999_999, 1_000_000_000))

@@ -61,3 +61,59 @@ test "without a recording, a seek discards the steps that more frames would have
   expect often.advance(70) == frame(2, Ratio(3, 10))
   expect seldom.advance(70) == frame(2, Ratio(3, 10))
 }
+
+// Fast-forwards to position 5,000, at the reading 10,000.
+fn far_behind() -> Pacer {
+  var pace = lossless(Recording { length: 100_000 })
+  pace.set_speed(0, Ratio(16))
+  for now in 10..=10_000 by 10 { _ = pace.advance(now) }
+  expect pace.position() == 5000
+  pace
+}
+
+test "a pause acts behind the steps that are waiting" {
+  var pace = far_behind()
+  pace.pause(10_000)
+  for _ in 0..2200 {
+    expect pace.advance(pace.last_reading + 10) == frame(5, Ratio(0))
+  }
+
+  expect pace.advance(pace.last_reading + 10) == frame(0, Ratio(0)) and pace.position() == 16_000
+}
+
+test "after a seek to the position, a pause rests there" {
+  var pace = far_behind()
+  expect pace.seek(10_000, 5000) == discarded(11_000, Ratio(0))
+  pace.pause(10_000)
+  expect pace.advance(10_010) == frame(0, Ratio(0)) and pace.position() == 5000
+}
+
+// Makes a frame every 10 ticks, and returns their steps and their wraps.
+fn play_until(edit pace: Pacer, end: Int) -> (Int, Int) {
+  var steps = 0, wraps = 0
+  while pace.last_reading < end {
+    drawn = pace.advance(pace.last_reading + 10)
+    steps += drawn.steps
+    wraps += drawn.wraps
+  }
+
+  (steps, wraps)
+}
+
+test "a switch acts behind the steps that are waiting" {
+  var pace = lossless(Recording { length: 100 })
+  expect pace.advance(1000).steps == 5
+  pace.set_repeating(1000, true)
+  pace.set_repeating(1000, false)
+  expect play_until(edit pace, 5000) == (195, 1) and pace.is_finished()
+}
+
+test "after a seek to the position, turning repeating on and off adds no lap" {
+  var pace = lossless(Recording { length: 100 })
+  expect pace.advance(1000).steps == 5
+  expect pace.seek(1000, 5) == discarded(95, Ratio(0))
+  pace.set_repeating(1000, true)
+  pace.set_repeating(1000, false)
+  expect play_until(edit pace, 1940) == (94, 0) and pace.position() == 99 and not pace.is_finished()
+  expect play_until(edit pace, 1950) == (1, 0) and pace.is_finished()
+}
