@@ -6,7 +6,7 @@ must not panic
 
 import ./exact { Exact, whole }
 import ./pacer {
-  Count, Discarded, Pacer, Positive, Ratio, Refusal, Settings, fits, has_moved, has_switched,
+  Count, Discarded, Frame, Pacer, Positive, Ratio, Refusal, Settings, fits, has_moved, has_switched,
   is_accounted_for, is_on_scale,
 }
 import ./ratio
@@ -338,6 +338,38 @@ pub fn what_is_held_can_always_be_thrown_away(edit subject: Pacer, now: Int) {
 
   proof pacer.readable_in_parts(subject, subject.last_reading)
   _ = subject.seek(now, subject.position() else 0)
+}
+
+// However many steps were waiting, a seek to the position and a pause bring it to rest there.
+pub fn a_seek_and_a_pause_stop_it_at_once(edit subject: Pacer, now: Int, later: Int) -> Frame {
+  proved require subject.can_read(now), later >= now
+  claim succeeds and result.steps + result.dropped + result.wraps == 0
+  claim subject.position() == (old subject).position() and subject.fraction().numerator == 0
+
+  _ = subject.seek(now, subject.position() else 0)
+  subject.pause(now)
+  subject.advance(later)
+}
+
+// After a seek to the position, no buttons that are pressed at that reading have any time or any
+// wraps ahead of them. A finished recording is left out, since turning repeating on wraps it.
+pub fn buttons_wait_for_nothing_after_a_seek(edit subject: Pacer, now: Int, buttons: [Call]) {
+  proved require subject.can_read(now), not subject.is_finished()
+  proved require every call in buttons {
+    call is :pause | :resume | :set_speed(_) | :set_repeating(_)
+  }
+
+  claim succeeds and subject.held().equals(whole(0)) and subject.owed() == 0
+  claim subject.position() == (old subject).position()
+
+  _ = subject.seek(now, subject.position() else 0)
+  for call in buttons {
+    invariant subject.last_reading == now and subject.position() == (old subject).position()
+    invariant subject.backlog == 0 and subject.fraction().numerator == 0 and subject.owed() == 0
+    invariant subject.early_wraps() == 0 and not subject.is_finished()
+
+    _ = attempt(edit subject, Event { now, call })
+  }
 }
 
 // Choosing what's already chosen has the same answer and the same effect as pausing a paused pacer,
