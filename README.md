@@ -140,11 +140,23 @@ is a mistake that panics, as is a step of zero, so check numbers from outside wi
 |-|-|
 | `step` | The length of a step in ticks, as a `Ratio` above zero. |
 | `max_steps` | The catch-up limit: the most steps in one frame. |
-| `max_backlog` | How many steps over the limit may carry over to later frames. The default is 0, which suits a game. To lose nothing, as in a replay, use `Int.max_value()`. |
+| `max_backlog` | How many steps over the limit may carry over to later frames. The default is 0, which suits a game. To lose nothing, as in a replay, use `Int.max_value()`, but see the warning below. |
 | `recording` | A `Recording` to play, whose `length` is a `Positive`. The default is none. |
 
 Only whole steps are dropped, so the limit never moves the fraction. The time that was dropped is
 `frame.dropped` times `step`.
+
+**A large backlog can make your buttons seem dead.** A pause, a change of speed and a switch of
+repeating all act behind the steps that are waiting. So after fast-forwarding, a paused replay can play
+on for thousands of frames, and a double click on the loop button can add a whole lap. If you no longer
+want those steps, seek to the position first, or to 0 if there's no recording:
+
+```stet
+_ = pace.seek(now, pace.position() else 0)
+pace.pause(now)  // Or `set_speed`, or `set_repeating`
+```
+
+That loses the fraction too, so the picture goes back to the last whole step.
 
 ## Refusals
 `advance`, `pause`, `resume`, `set_speed`, `set_repeating` and `seek` can fail with a `Refusal`, and
@@ -240,6 +252,9 @@ then their counts of wraps can differ too. And an extra reading can part them fo
   With no backlog, so does `advance` one tick later.
 - You can always throw away what's held. A seek to the position, or to 0 if there's none, succeeds at
   the last reading and at any other that `advance` could take, and leaves the position as it was.
+- After that seek and a pause at its reading, a frame has no steps, and the same position. Unless the
+  recording had finished, any pauses, resumes, speeds and switches at that reading leave the position
+  as it was, with no time held and no wraps to come from before them.
 - No call panics, given arguments that fit their types.
 
 The claims are in [proved.stet](proved.stet), [pacer.stet](pacer.stet) and [ratio.stet](ratio.stet).

@@ -33,7 +33,8 @@ pub data Settings {
   step: Ratio,
   // The catch-up limit, which is the most steps that one frame may have.
   max_steps: Positive,
-  // How many steps over the limit may carry over to later frames. The rest are dropped.
+  // How many steps over the limit may carry over to later frames. The rest are dropped. A pause,
+  // a speed and a switch all act behind the steps that are waiting, unless a seek discards those.
   max_backlog: Count = 0,
   // Without one, the pacer has no position and never ends.
   recording: Recording? = none,
