@@ -48,6 +48,24 @@ test "where a backlog is recommended, there's a cure for buttons that seem dead,
   expect pace.position() == recording.map(_ => 5)
 }
 
+test "there's a rule for drawing after a pause, and it gives the right picture" {
+  expect section("Playing a recording").contains("make a frame before drawing, even while paused")
+
+  var pace =
+    Pacer(0, Settings { step: Ratio(10), max_steps: 5, recording: Recording { length: 7 } })
+  expect pace.advance(39) == Frame { steps: 3, dropped: 0, fraction: Ratio(9, 10) }
+  expect pace.position() == 3
+
+  // Drawing now would jump back.
+  pace.pause(41)
+  expect pace.position() == 3 and pace.fraction() == Ratio(1, 10)
+
+  expect pace.advance(41) == Frame { steps: 1, dropped: 0, fraction: Ratio(1, 10) }
+  expect pace.position() == 4
+  expect pace.advance(90) == Frame { steps: 0, dropped: 0, fraction: Ratio(1, 10) }
+  expect pace.position() == 4
+}
+
 test "a fraction that's just under 1 can round to a float of 1" {
   var pace = Pacer(0, Settings { step: Ratio(1_000_000_000), max_steps: 5 })
   pace.set_speed(999_999_999, Ratio(999_999_999, 1_000_000_000))
