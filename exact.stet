@@ -44,6 +44,26 @@ pub proof fn transitive(a: Exact, b: Exact, c: Exact) {
   claim a.equals(c)
 }
 
+pub proof fn order_is_transitive(a: Exact, b: Exact, c: Exact) {
+  require a.is_at_most(b), b.is_at_most(c)
+  claim a.is_at_most(c)
+}
+
+pub proof fn order_survives_scaling(a: Exact, b: Exact, factor: Exact) {
+  require a.bottom > 0, b.bottom > 0, factor.top > 0, factor.bottom > 0
+  claim a.is_at_most(b) == a.times(factor).is_at_most(b.times(factor))
+}
+
+pub proof fn adding_never_lessens(a: Exact, growth: Exact) {
+  require a.bottom > 0, growth.top >= 0, growth.bottom > 0
+  claim a.is_at_most(a.plus(growth))
+}
+
+pub proof fn ordered_by_parts(m: Int, a: Exact, n: Int, b: Exact) {
+  require 0 <= a.top < a.bottom, 0 <= b.top < b.bottom, m < n or (m == n and a.is_at_most(b))
+  claim whole(m).plus(a).is_at_most(whole(n).plus(b))
+}
+
 pub proof fn add_to_both(a: Exact, b: Exact, extra: Exact) {
   require a.equals(b), extra.bottom > 0
   claim a.plus(extra).equals(b.plus(extra))

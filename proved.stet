@@ -243,6 +243,50 @@ pub fn extra_readings_change_nothing(
   proof_only(same_steps and same_fraction and (same_position or often.backlog != seldom.backlog))
 }
 
+// Makes any calls at all, and draws at the position plus the fraction after each frame. That's
+// never behind where the last frame or seek left it, unless the frame reports a wrap.
+pub fn frames_never_go_back(start: Int, settings: Settings, events: [Event]) -> ProofOnly<Bool> {
+  proved require settings.recording is not none
+  claim result
+
+  var subject = Pacer(start, settings)
+  spec var position = 0, fraction = whole(0), went_back = false
+  for event in events {
+    invariant not went_back and subject.settings.recording is not none
+    invariant position <= subject.played() and 0 <= fraction.top < fraction.bottom
+    invariant fraction.times(subject.settings.step.exact()).is_at_most(subject.held())
+
+    spec before = subject
+    if event.call is :advance {
+      frame = subject.advance(event.now) catch _ { continue }
+      spec shown = whole(subject.position() else 0).plus(frame.fraction.exact())
+      proof if frame.steps == 0 {
+        still_holds(fraction, before, subject, event.now)
+        shows_what_it_holds(fraction, subject)
+      }
+
+      proof if frame.wraps == 0 {
+        exact.ordered_by_parts(position, fraction, subject.played(), frame.fraction.exact())
+      }
+
+      spec went_back = frame.wraps == 0 and not whole(position).plus(fraction).is_at_most(shown)
+    } else {
+      _ = make_call(edit subject, event) catch _ { continue }
+      proof if event.call is not :seek(_) and event.call is not :reset_clock {
+        still_holds(fraction, before, subject, event.now)
+      }
+    }
+
+    if event.call is :advance | :seek(_) {
+      spec position = subject.position() else 0
+      spec fraction = subject.fraction().exact()
+      proof holds_its_fraction(subject)
+    }
+  }
+
+  proof_only(not went_back)
+}
+
 // If all of a session's speeds can be written over one denominator, then whether a speed fits on
 // that scale is all that can stand in its way, however many came before it.
 pub fn speeds_from_one_scale_never_pile_up(

@@ -395,6 +395,52 @@ proof fn level_pacers_agree(a: Pacer, a_tally: Tally, b: Pacer, b_tally: Tally, 
   }
 }
 
+// Until a step comes out, a pacer still holds any fraction of one that it held before.
+proof fn still_holds(fraction: Exact, before: Pacer, after: Pacer, now: Int) {
+  spec step = before.settings.step.exact()
+
+  require now >= before.last_reading, after.settings.step == before.settings.step
+  require accounted(after, 0).equals(before.held_at(now))
+    or after.held().equals(before.held_at(now))
+  require fraction.times(step).is_at_most(before.held())
+
+  claim fraction.times(step).is_at_most(after.held())
+
+  spec uncut = before.held().plus(before.earned_by(now))
+  exact.adding_never_lessens(before.held(), before.earned_by(now))
+
+  // What `position` claims shows that none of what it held is past the end.
+  prove (before.position() is none) == (before.settings.recording is none)
+  prove before.held().is_at_most(before.held_at(now))
+  prove after.held().equals(before.held_at(now))
+  exact.order_is_transitive(fraction.times(step), before.held(), before.held_at(now))
+  exact.order_is_transitive(fraction.times(step), before.held_at(now), after.held())
+}
+
+proof fn holds_its_fraction(subject: Pacer) {
+  spec step = subject.settings.step.exact()
+  spec fraction = subject.fraction().exact()
+
+  claim fraction.times(step).is_at_most(subject.held())
+
+  spec steps = whole(subject.backlog).plus(fraction)
+  exact.order_survives_scaling(fraction, steps, step)
+  exact.order_is_transitive(fraction.times(step), steps.times(step), subject.held())
+}
+
+proof fn shows_what_it_holds(fraction: Exact, subject: Pacer) {
+  spec step = subject.settings.step.exact()
+
+  require subject.backlog == 0, fraction.bottom > 0
+  require fraction.times(step).is_at_most(subject.held())
+
+  claim fraction.is_at_most(subject.fraction().exact())
+
+  spec shown = subject.fraction().exact()
+  exact.order_is_transitive(fraction.times(step), subject.held(), shown.times(step))
+  exact.order_survives_scaling(fraction, shown, step)
+}
+
 // Writes a total, which is a time plus some released steps, as a number of steps.
 proof fn in_steps(
   time: Exact,
