@@ -39,6 +39,8 @@
 14. I can always throw a backlog away, by a seek to the position, or to 0 if there's no recording.
     After any seek nothing is held, and it has reported exactly what was. Rules 1, 2 and 7 cover
     seeks with no recording too.
+15. From one frame to the next, the position plus the fraction never goes back, except by a wrap or a
+    seek.
 
 ## Decided by the owner
 - A step may be any fraction of ticks above zero.

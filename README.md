@@ -75,6 +75,10 @@ fn main() {
 }
 ```
 
+**After a pause, resume, change of speed or switch, make a frame before drawing, even while paused.**
+The same reading will do. Those calls move the fraction on, but leave whole steps waiting for a frame,
+so without one the picture can jump back.
+
 - **The position** starts at 0. A frame moves it on by the steps issued and dropped, and not by those
   still waiting. The dropped steps are the oldest, so a frame's steps end at the position.
 - **If it stops,** time counts up to the moment that the last step comes due. After that it counts for
@@ -219,6 +223,8 @@ then their counts of wraps can differ too. And an extra reading can part them fo
   length for each wrap. A wrap that `set_repeating` makes counts at once, before a frame reports it.
 - The position never passes the length, and it's below the length while repeating is on. The recording
   is finished exactly when the position equals the length.
+- From one frame to the next, the position plus the fraction never goes back, unless there was a seek
+  or the later frame reports a wrap.
 - With repeating off, it only makes the wraps that came due while it was on, and it holds no time past
   the end where it will stop.
 - A seek, with or without a recording, reports exactly the time held at its reading, and holds none

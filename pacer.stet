@@ -134,7 +134,8 @@ pub fn Pacer.new(now: Int, settings: Settings) -> Pacer {
   }
 }
 
-// How much of the next step had elapsed at the last reading.
+// How much of the next step had elapsed at the last reading. After a pause, resume, change of speed
+// or switch, whole steps may be waiting before it, so call `advance` before you draw with it.
 pub fn Pacer.fraction(self) -> Ratio {
   claim result.numerator < result.denominator
   claim @held().equals(whole(@backlog).plus(result.exact()).times(@settings.step.exact()))
