@@ -82,6 +82,38 @@ test "a pause that's dated before the last frame can be made again at the last r
   expect pace.advance(1000) == Frame { steps: 0, dropped: 0, fraction: Ratio(1, 2) }
 }
 
+type Cure = skip | reset
+
+// Makes a frame at each reading, with steps of 10 ticks. Returns all their steps, and the fraction.
+fn play_through(readings: [Int], cure: Cure) -> (Int, Ratio) {
+  var pace = Pacer(0, Settings { step: Ratio(10), max_steps: 5, max_backlog: Int.max_value() })
+  var steps = 0
+  for now in readings {
+    frame = pace.advance(now) catch :clock_ran_backwards {
+      if cure is :reset { pace.reset_clock(now) }
+      continue
+    }
+
+    steps += frame.steps
+  }
+
+  expect pace.backlog == 0
+  (steps, pace.fraction())
+}
+
+test "the table says which cure suits a backwards clock, and a reset counts jitter twice" {
+  expect section("Refusals").contains("If the clock will catch up, skip the frame.")
+  expect section("Refusals").contains("Call `reset_clock` only if it won't.")
+
+  expect play_through([10, 7, 20, 17, 30], :skip) == (3, Ratio(0))
+  expect play_through([10, 7, 20, 17, 30], :reset) == (3, Ratio(3, 5))
+
+  var jittery = List<Int>()
+  for now in 10..=10_000 by 10 { jittery.extend([now, now - 3]) }
+  expect play_through(jittery, :skip) == (1000, Ratio(0))
+  expect play_through(jittery, :reset) == (1299, Ratio(7, 10))
+}
+
 test "four unrelated speeds can leave no room for a fifth, even an hour later" {
   var pace = Pacer(0, Settings { step: Ratio(1_000_000_000, 60), max_steps: 5 })
   for denominator in [1001, 1003, 1007, 1009] {
