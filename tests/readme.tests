@@ -114,6 +114,24 @@ test "the table says which cure suits a backwards clock, and a reset counts jitt
   expect play_through(jittery, :reset) == (1299, Ratio(7, 10))
 }
 
+// It's never more than a frame's steps, so that none are left waiting.
+type Move = Int where -50 <= it <= 50
+
+test "skipping counts up to the highest reading, and resetting counts every move forward" (
+  moves: List<Move>,
+) {
+  var readings = List<Int>(), now = 0
+  for move in moves {
+    now += move
+    readings.push(now)
+  }
+
+  highest = max(readings.max() else 0, 0)
+  forward = moves.sum(move => max(move, 0))
+  expect play_through(readings, :skip) == (highest / 10, Ratio(highest % 10, 10))
+  expect play_through(readings, :reset) == (forward / 10, Ratio(forward % 10, 10))
+}
+
 test "four unrelated speeds can leave no room for a fifth, even an hour later" {
   var pace = Pacer(0, Settings { step: Ratio(1_000_000_000, 60), max_steps: 5 })
   for denominator in [1001, 1003, 1007, 1009] {
