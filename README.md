@@ -168,7 +168,7 @@ then nothing has changed. If several apply, you get the first in this table.
 
 | Refusal | When | What to do |
 |-|-|-|
-| `clock_ran_backwards` | The reading is less than the last one. | Skip the frame and let the clock catch up, or call `reset_clock`. |
+| `clock_ran_backwards` | The reading is less than the last one. | If the clock will catch up, skip the frame. Call `reset_clock` only if it won't. Resetting a clock that jitters counts each slip twice, so your game runs fast. Skipping for one that was set back freezes your game until it reaches `last_reading` again. |
 | `too_many_steps` | 2^63 or more steps would be due. | Advance in stages, or call `reset_clock` to skip the gap. |
 | `unrepresentable_speed` | Counting exactly would need numbers too large for an Int. | Keep the speed that you have, or choose a simpler one. |
 | `no_recording` | It's a `set_repeating`, or a `seek` to anything but 0, and the pacer has no recording. | Start a pacer that has one. To throw a backlog away, seek to 0. |
@@ -272,6 +272,7 @@ They rely on the standard library's claims, such as those of `gcd`.
 
 ## What's only tested
 - The examples above, and the demo.
+- What each cure for a backwards clock costs.
 - How a `Refusal` or a `Ratio` prints, and how a `Ratio` converts to a float.
 
 The tests include a comparison with a plain model on fractions of any size, for small and huge numbers.

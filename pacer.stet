@@ -356,7 +356,8 @@ pub fn Pacer.seek(edit self, now: Int, target: Int) -> Discarded fails Refusal {
 }
 
 // Carries on from a clock that has been reset or replaced, as if `now` were the same moment as the
-// last reading. This is the way on from `clock_ran_backwards` when the clock won't catch up.
+// last reading. This is the way on from `clock_ran_backwards` when the clock won't catch up. If it
+// will, skip the frame instead, or the time that it went back counts twice.
 pub fn Pacer.reset_clock(edit self, now: Int) {
   claim identical(self, Pacer { ..old self, last_reading: now })
   claim @can_read(now) by { readable_in_parts(self, now) }
