@@ -1,14 +1,7 @@
 # Notes
 
 ## Open questions about the spec
-- **What if repeating is turned off while the steps that are waiting already reach the end?** A pacer
-  that was read more often has wrapped by then, so by rule 2 these steps still wrap as they come out,
-  and it stops at the end of the lap that the switch fell in. Until they have, the position plus the
-  time held passes the length though it reads as off, so rule 11's last sentence is new. Stopping at
-  the first end would lose steps and the fraction, and make the replay depend on the frame rate.
-- **What if repeating is turned on when the recording has finished?** By rule 11 the position can't
-  stay at the length, so it wraps to 0 at once. The next frame reports that wrap, as it would if the
-  last steps had still been waiting. Turning it off again doesn't undo it.
+None.
 
 ## Rules that must always hold
 1. No time is lost or invented. Unpaused time, scaled by the speed then in force, less any past a
@@ -54,8 +47,17 @@
 - On a pacer that has no recording, a seek to 0 does what any seek does, and there's still no position.
   Any other target, and any switch, is refused as `no_recording`, once its reading has been checked.
 - A seek goes by the last choice of repeating, so the length means 0 only while that's on.
+- If repeating is turned off while the steps that are waiting already reach the end, they still wrap as
+  they come out, even for many laps, and it stops at the end of the lap that the switch fell in. Until
+  then the position plus the time held may pass the length, as rule 11's last sentence allows.
+- If repeating is turned on when the recording has finished, it wraps to 0 at once, even while paused,
+  and the next frame reports that wrap. Turning it off again doesn't undo it.
+- Steps that a seek discards never wrap, so a count of laps can depend on the frame rate.
+- A pause, a speed and a switch all act behind the steps that are waiting. Only a seek discards those.
+- Between frames, the position plus the fraction may go back. The caller makes a frame before drawing.
+- The caller chooses between skipping a backwards reading and resetting the clock.
 - Only what fits in an Int has to be representable, so the remainders of earlier speeds may rule out
-  an ordinary one.
+  an ordinary one, such as half speed, until a seek clears them.
 - `to_float` just rounds, so the float of a fraction may be 1.0.
 
 ## Other rules

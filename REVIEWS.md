@@ -78,3 +78,8 @@ the `max_backlog` that README.md recommends for a replay.
    reading of 3,600,000. The next, 110, runs backwards. After `reset_clock` there and frames at 110 and
    120, 359,981 steps still wait, which is some 72,000 full frames. A seek is refused, so the only way
    out is a new pacer.
+
+## The owner's answers
+- Cases 1 to 4 are accepted as they stand, and NOTES.md has them as decided.
+- Cases 5 to 8 keep their answers, and README.md says how to avoid each.
+- Case 9 is mended: a pacer with no recording can now seek to 0, which also clears case 3's remainders.
