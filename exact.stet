@@ -44,19 +44,9 @@ pub proof fn transitive(a: Exact, b: Exact, c: Exact) {
   claim a.equals(c)
 }
 
-pub proof fn order_is_transitive(a: Exact, b: Exact, c: Exact) {
-  require a.is_at_most(b), b.is_at_most(c)
-  claim a.is_at_most(c)
-}
-
 pub proof fn order_survives_scaling(a: Exact, b: Exact, factor: Exact) {
   require a.bottom > 0, b.bottom > 0, factor.top > 0, factor.bottom > 0
   claim a.is_at_most(b) == a.times(factor).is_at_most(b.times(factor))
-}
-
-pub proof fn adding_never_lessens(a: Exact, growth: Exact) {
-  require a.bottom > 0, growth.top >= 0, growth.bottom > 0
-  claim a.is_at_most(a.plus(growth))
 }
 
 pub proof fn ordered_by_parts(m: Int, a: Exact, n: Int, b: Exact) {

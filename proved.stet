@@ -254,6 +254,8 @@ pub fn frames_never_go_back(start: Int, settings: Settings, events: [Event]) -> 
   for event in events {
     invariant not went_back and subject.settings.recording is not none
     invariant position <= subject.played() and 0 <= fraction.top < fraction.bottom
+
+    // The fraction that was shown is still held, so the next frame has a step or no less of one.
     invariant fraction.times(subject.settings.step.exact()).is_at_most(subject.held())
 
     spec before = subject

@@ -37,7 +37,6 @@ proof fn accruing_adds_up(before: Pacer, after: Pacer, now: Int) {
     prove after.held().equals(total)
   }
 
-  prove after.held().equals(before.held_at(now))
   paying_nothing(after.held(), step)
 }
 

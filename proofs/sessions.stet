@@ -202,7 +202,6 @@ proof fn follows_a_switch(
     // What `position` claims shows that none of the time so far is past the new end.
     spec left = recording.length - after.into_last_lap()
     prove after.position() is not none
-    prove after.held().is_at_most(whole(left).times(step))
     prove left + tally.released == recording.length - next.into_last_lap()
     within_limit(after.held(), left, tally.released, step, next.time_at(now))
   }
@@ -406,15 +405,10 @@ proof fn still_holds(fraction: Exact, before: Pacer, after: Pacer, now: Int) {
 
   claim fraction.times(step).is_at_most(after.held())
 
-  spec uncut = before.held().plus(before.earned_by(now))
-  exact.adding_never_lessens(before.held(), before.earned_by(now))
-
   // What `position` claims shows that none of what it held is past the end.
   prove (before.position() is none) == (before.settings.recording is none)
   prove before.held().is_at_most(before.held_at(now))
   prove after.held().equals(before.held_at(now))
-  exact.order_is_transitive(fraction.times(step), before.held(), before.held_at(now))
-  exact.order_is_transitive(fraction.times(step), before.held_at(now), after.held())
 }
 
 proof fn holds_its_fraction(subject: Pacer) {
@@ -422,10 +416,6 @@ proof fn holds_its_fraction(subject: Pacer) {
   spec fraction = subject.fraction().exact()
 
   claim fraction.times(step).is_at_most(subject.held())
-
-  spec steps = whole(subject.backlog).plus(fraction)
-  exact.order_survives_scaling(fraction, steps, step)
-  exact.order_is_transitive(fraction.times(step), steps.times(step), subject.held())
 }
 
 proof fn shows_what_it_holds(fraction: Exact, subject: Pacer) {
@@ -437,7 +427,6 @@ proof fn shows_what_it_holds(fraction: Exact, subject: Pacer) {
   claim fraction.is_at_most(subject.fraction().exact())
 
   spec shown = subject.fraction().exact()
-  exact.order_is_transitive(fraction.times(step), subject.held(), shown.times(step))
   exact.order_survives_scaling(fraction, shown, step)
 }
 
