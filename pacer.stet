@@ -166,6 +166,8 @@ pub fn Pacer.position(self) -> Count? {
 
 // Whether there's a recording, and the last choice was for it to repeat.
 pub fn Pacer.is_repeating(self) -> Bool {
+  claim if @settings.recording is none { not result }
+
   @settings.recording is some(recording) and recording.repeats
 }
 
