@@ -1,28 +1,9 @@
 // Playing a recording. Unless a test says otherwise, a step is 10 ticks and the limit is 5.
 import pacer { Count, Discarded, Frame, Pacer, Positive, Ratio, Recording, Settings }
-
-const largest = Int.max_value()
-const smallest = Int.min_value()
-
-fn playing(
-  length: Positive,
-  repeats: Bool = false,
-  max_backlog: Count = 0,
-  step: Ratio = Ratio(10),
-  start: Int = 0,
-) -> Pacer {
-  recording = Recording { length, repeats }
-  Pacer(start, Settings { step, max_steps: 5, max_backlog, recording })
-}
-
-fn frame(steps: Count, fraction: Ratio, dropped: Count = 0, wraps: Count = 0) -> Frame {
-  Frame { steps, dropped, fraction, wraps }
-}
-
-fn discarded(steps: Count, fraction: Ratio) -> Discarded { Discarded { steps, fraction } }
+import ./helpers { discarded, frame, largest, new_pacer, playing, smallest }
 
 test "a pacer without a recording has no position, never finishes and can't seek past 0" {
-  var pace = Pacer(0, Settings { step: Ratio(10), max_steps: 5 })
+  var pace = new_pacer()
   expect pace.position() is none and not pace.is_finished()
   expect pace.advance(1004) == frame(5, Ratio(2, 5), dropped: 95)
   expect pace.position() is none and not pace.is_finished()

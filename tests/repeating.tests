@@ -1,23 +1,6 @@
 // Turning repeating on and off. Unless a test says so, a step is 10 ticks and the limit is 5.
 import pacer { Count, Discarded, Frame, Pacer, Positive, Ratio, Recording, Settings }
-
-const largest = Int.max_value()
-const smallest = Int.min_value()
-
-fn playing(
-  length: Positive,
-  repeats: Bool = false,
-  max_backlog: Count = 0,
-  step: Ratio = Ratio(10),
-  start: Int = 0,
-) -> Pacer {
-  recording = Recording { length, repeats }
-  Pacer(start, Settings { step, max_steps: 5, max_backlog, recording })
-}
-
-fn frame(steps: Count, fraction: Ratio, dropped: Count = 0, wraps: Count = 0) -> Frame {
-  Frame { steps, dropped, fraction, wraps }
-}
+import ./helpers { discarded, frame, largest, new_pacer, playing, smallest }
 
 test "turned on, a recording wraps at its length" {
   var pace = playing(7)
@@ -54,7 +37,7 @@ test "a seek to the length means 0 only while repeating is on" {
   repeats = each(false, true)
   var pace = playing(4, repeats: not repeats)
   pace.set_repeating(5, repeats)
-  expect pace.seek(5, 4) == Discarded { steps: 0, fraction: Ratio(1, 2) }
+  expect pace.seek(5, 4) == discarded(0, Ratio(1, 2))
   expect pace.position() == (if repeats { 0 } else { 4 }) and pace.is_finished() == not repeats
 }
 
@@ -68,7 +51,7 @@ test "a switch whose reading runs backwards doesn't happen" {
 
 test "a switch with no recording is refused, and a bad reading is reported first" {
   repeats = each(false, true)
-  var pace = Pacer(0, Settings { step: Ratio(10), max_steps: 5 })
+  var pace = new_pacer()
   expect pace.set_repeating(-1, repeats) fails :clock_ran_backwards
   expect pace.set_repeating(50, repeats) fails :no_recording
   expect not pace.is_repeating()
@@ -153,9 +136,9 @@ test "turned on and off once it has finished, it plays once more" {
 test "a seek forgets the wraps that no frame has reported" {
   var pace = playing(4, repeats: true)
   pace.set_repeating(95, false)
-  expect pace.seek(95, 4) == Discarded { steps: 9, fraction: Ratio(1, 2) } and pace.is_finished()
+  expect pace.seek(95, 4) == discarded(9, Ratio(1, 2)) and pace.is_finished()
   pace.set_repeating(95, true)
-  expect pace.seek(95, 2) == Discarded { steps: 0, fraction: Ratio(0) }
+  expect pace.seek(95, 2) == discarded(0, Ratio(0))
   expect pace.advance(105) == frame(1, Ratio(0)) and pace.position() == 3
 }
 

@@ -1,20 +1,10 @@
 // Steps that are waiting, and how to throw them away. Unless a test says otherwise, a step is 10
 // ticks and the limit is 5. The backlog may be of any size.
 import pacer { Count, Discarded, Frame, Pacer, Ratio, Recording, Settings }
-
-const largest = Int.max_value()
-const smallest = Int.min_value()
-
-fn lossless(recording: Recording? = none, step: Ratio = Ratio(10)) -> Pacer {
-  Pacer(0, Settings { step, max_steps: 5, max_backlog: largest, recording })
-}
-
-fn frame(steps: Count, fraction: Ratio) -> Frame { Frame { steps, dropped: 0, fraction } }
-
-fn discarded(steps: Count, fraction: Ratio) -> Discarded { Discarded { steps, fraction } }
+import ./helpers { discarded, frame, largest, new_pacer, playing, smallest }
 
 test "without a recording, a seek to 0 throws away the backlog from a stray reading" {
-  var pace = lossless()
+  var pace = new_pacer(max_backlog: largest)
   expect pace.advance(100).steps == 5 and pace.advance(3_600_000).steps == 5
   pace.reset_clock(110)
   expect pace.seek(115, 0) == discarded(359_990, Ratio(1, 2))
@@ -23,7 +13,7 @@ test "without a recording, a seek to 0 throws away the backlog from a stray read
 }
 
 test "without a recording, only a seek to 0 is accepted, and it leaves the speed and the pause" {
-  var pace = lossless()
+  var pace = new_pacer(max_backlog: largest)
   pace.set_speed(0, Ratio(1, 2))
   pace.pause(25)
   before = pace
@@ -39,14 +29,14 @@ test "without a recording, only a seek to 0 is accepted, and it leaves the speed
 }
 
 test "without a recording, a seek's reading can be too far ahead, and the most that fits isn't" {
-  var pace = lossless(step: Ratio(1))
+  var pace = new_pacer(step: Ratio(1), max_backlog: largest)
   pace.reset_clock(-1)
   expect pace.seek(largest, each(0, 1)) fails :too_many_steps
   expect pace.seek(largest - 1, 0) == discarded(largest, Ratio(0))
 }
 
 test "without a recording, a seek clears the remainders that ruled out a speed" {
-  var pace = lossless(step: Ratio(1_000_000_000, 60))
+  var pace = new_pacer(step: Ratio(1_000_000_000, 60), max_backlog: largest)
   for now, denominator in [1001, 1003, 1007] { pace.set_speed(now, Ratio(1000, denominator)) }
   expect pace.set_speed(3, Ratio(1000, 1009)) fails :unrepresentable_speed
   _ = pace.seek(3, 0)
@@ -54,7 +44,7 @@ test "without a recording, a seek clears the remainders that ruled out a speed" 
 }
 
 test "without a recording, a seek discards the steps that more frames would have issued" {
-  var often = lossless(), seldom = lossless()
+  var often = new_pacer(max_backlog: largest), seldom = new_pacer(max_backlog: largest)
   expect often.advance(12).steps == 1 and often.advance(31).steps == 2
   expect often.seek(47, 0) == discarded(1, Ratio(7, 10))
   expect seldom.seek(47, 0) == discarded(4, Ratio(7, 10))
@@ -64,7 +54,7 @@ test "without a recording, a seek discards the steps that more frames would have
 
 // Fast-forwards to position 5,000, at the reading 10,000.
 fn far_behind() -> Pacer {
-  var pace = lossless(Recording { length: 100_000 })
+  var pace = playing(100_000, max_backlog: largest)
   pace.set_speed(0, Ratio(16))
   for now in 10..=10_000 by 10 { _ = pace.advance(now) }
   expect pace.position() == 5000
@@ -101,7 +91,7 @@ fn play_until(edit pace: Pacer, end: Int) -> (Int, Int) {
 }
 
 test "a switch acts behind the steps that are waiting" {
-  var pace = lossless(Recording { length: 100 })
+  var pace = playing(100, max_backlog: largest)
   expect pace.advance(1000).steps == 5
   pace.set_repeating(1000, true)
   pace.set_repeating(1000, false)
@@ -109,7 +99,7 @@ test "a switch acts behind the steps that are waiting" {
 }
 
 test "after a seek to the position, turning repeating on and off adds no lap" {
-  var pace = lossless(Recording { length: 100 })
+  var pace = playing(100, max_backlog: largest)
   expect pace.advance(1000).steps == 5
   expect pace.seek(1000, 5) == discarded(95, Ratio(0))
   pace.set_repeating(1000, true)
