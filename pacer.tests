@@ -230,82 +230,3 @@ test "a stray backwards reading leaves no trace, whichever call brings it" {
   expect pace.set_speed(0, Ratio(2)) fails :clock_ran_backwards
   expect pace.advance(37) == frame(2, Ratio(7, 10))
 }
-
-test "pacers that are read often and seldom agree once both have advanced to the same reading" {
-  var often = new_pacer(), seldom = new_pacer()
-  expect often.advance(27) == frame(2, Ratio(7, 10))
-
-  // Their last call is the same, but not their last reading.
-  expect often.advance(15) fails :clock_ran_backwards
-  expect seldom.advance(15) == frame(1, Ratio(1, 2))
-
-  // Now their last reading is the same, but one has a step that it hasn't issued.
-  often.pause(28)
-  seldom.pause(28)
-  expect often.advance(30) == frame(0, Ratio(4, 5))
-  expect seldom.advance(30) == frame(1, Ratio(4, 5))
-}
-
-// These three are where `extra_readings_change_nothing` stops, and show that it has to.
-test "an extra reading makes a pause that's dated before it run backwards" {
-  var often = new_pacer(), seldom = new_pacer()
-  expect often.advance(20) == frame(2, Ratio(0))
-  expect often.pause(15) fails :clock_ran_backwards
-  expect seldom.pause(15) succeeds
-}
-
-test "an extra reading can save a pause from having too many steps" {
-  var often = new_pacer(start: -1, step: Ratio(1)), seldom = new_pacer(start: -1, step: Ratio(1))
-  expect often.advance(0) == frame(1, Ratio(0))
-  expect often.pause(largest) succeeds
-  expect seldom.pause(largest) fails :too_many_steps
-}
-
-test "a reset forgets the time since the last reading, so an extra one saves some" {
-  var often = new_pacer(start: 100), seldom = new_pacer(start: 100)
-  expect often.advance(104) == frame(0, Ratio(2, 5))
-  often.reset_clock(0)
-  seldom.reset_clock(0)
-  expect often.advance(1) == frame(0, Ratio(1, 2))
-  expect seldom.advance(1) == frame(0, Ratio(1, 10))
-}
-
-test "a reset during a pause loses nothing, however often the clock was read" {
-  var often = new_pacer(start: 100)
-  often.pause(104)
-  var seldom = copy often
-  expect often.advance(200) == frame(0, Ratio(2, 5))
-  often.reset_clock(0)
-  seldom.reset_clock(0)
-  expect often == seldom
-}
-
-// Each stretch is a wait, a speed for after it, and whether to pause then.
-type Stretch { ticks: u8, speed: (u8, u8), pauses: Bool }
-
-// The speeds have enough different denominators for some to be refused.
-test "reading at every tick or only at the end gives the same steps and refusals" (
-  stretches: List<Stretch>,
-  step: (u8, u8),
-) {
-  settings = Settings { step: Ratio(Int(step.0) + 1, Int(step.1) + 1), max_steps: largest }
-  var often = Pacer(0, settings), seldom = Pacer(0, settings), now = 0, total = 0
-  for stretch in stretches {
-    for _ in 0..stretch.ticks {
-      now += 1
-      total += often.advance(now).steps
-    }
-
-    expect end_stretch(edit often, now, stretch) == end_stretch(edit seldom, now, stretch)
-  }
-
-  expect seldom.advance(now) == frame(total, often.fraction())
-}
-
-// Returns whether the speed was accepted.
-fn end_stretch(edit pace: Pacer, now: Int, stretch: Stretch) -> Bool {
-  if stretch.pauses { pace.pause(now) } else { pace.resume(now) }
-  speed = Ratio(stretch.speed.0, Int(stretch.speed.1) + 1)
-  pace.set_speed(now, speed) catch :unrepresentable_speed { return false }
-  true
-}

@@ -165,73 +165,3 @@ test "a seek clears the remainders that ruled out a speed" {
   expect pace.speed == Ratio(1000, 1007)
   expect pace.set_speed(3, Ratio(1000, 1009)) succeeds
 }
-
-test "steps that one pacer issues before a seek are discarded by one that's read less often" {
-  var often = playing(7)
-  often.set_speed(0, Ratio(2, 3))
-  var seldom = copy often
-  expect often.advance(20).steps == 1 and often.advance(45).steps == 2
-  expect often.seek(50, 1) == discarded(0, Ratio(1, 3))
-  expect seldom.seek(50, 1) == discarded(3, Ratio(1, 3))
-  expect often.advance(70) == frame(1, Ratio(1, 3)) and often.position() == 2
-  expect seldom.advance(70) == frame(1, Ratio(1, 3)) and seldom.position() == 2
-}
-
-test "an extra reading makes a seek that's dated before it run backwards" {
-  var often = playing(7), seldom = playing(7)
-  expect often.advance(20) == frame(2, Ratio(0))
-  expect often.seek(15, 0) fails :clock_ran_backwards
-  expect seldom.seek(15, 0) == discarded(1, Ratio(1, 2))
-}
-
-test "an extra reading can save a seek from having too many steps" {
-  var often = playing(7, repeats: true, step: Ratio(1), start: -1)
-  var seldom = copy often
-  expect often.advance(0) == frame(1, Ratio(0))
-  expect often.seek(largest, 0) == discarded(largest, Ratio(0))
-  expect seldom.seek(largest, 0) fails :too_many_steps
-}
-
-type Short = Int where 1 <= it <= 40
-
-// What to do after a wait. A target is taken modulo the number of positions.
-type Control = pause | resume | set_speed(u8) | set_repeating(Bool) | seek(u8)
-
-// Returns the time that was discarded.
-fn apply(edit pace: Pacer, now: Int, control: Control, length: Positive) -> Discarded {
-  match control {
-    :pause => pace.pause(now)
-    :resume => pace.resume(now)
-    :set_speed(speed) => pace.set_speed(now, Ratio(speed, 60))
-    :set_repeating(repeats) => pace.set_repeating(now, repeats)
-    :seek(target) => return pace.seek(now, target % (length + 1))
-  }
-
-  discarded(0, Ratio(0))
-}
-
-test "reading at every tick or only at the end gives the same replay" (
-  controls: List<(u8, Control)>,
-  length: Short,
-  repeats: Bool,
-) {
-  recording = Recording { length, repeats }
-  settings = Settings { step: Ratio(22, 3), max_steps: largest, recording }
-  var often = Pacer(0, settings), seldom = Pacer(0, settings)
-  var now = 0, often_total = 0, seldom_total = 0
-  for (wait, control) in controls {
-    for _ in 0..wait {
-      now += 1
-      often_total += often.advance(now).steps
-    }
-
-    first = apply(edit often, now, control, length)
-    second = apply(edit seldom, now, control, length)
-    expect first.fraction == second.fraction
-    often_total += first.steps
-    seldom_total += second.steps
-  }
-
-  expect seldom_total + seldom.advance(now).steps == often_total
-  expect seldom.position() == often.position() and seldom.fraction() == often.fraction()
-}

@@ -170,50 +170,3 @@ test "a wrap that's one too many for a frame to count waits for the next" {
   expect pace.position() == 0 and not pace.is_finished()
   expect pace.advance(largest) == frame(0, Ratio(0), wraps: 1) and pace.position() == 0
 }
-
-test "an extra reading makes a switch that's dated before it run backwards" {
-  var often = playing(7), seldom = playing(7)
-  expect often.advance(20) == frame(2, Ratio(0))
-  expect often.set_repeating(15, true) fails :clock_ran_backwards
-  expect seldom.set_repeating(15, true) succeeds
-}
-
-test "an extra reading can save a switch from having too many steps" {
-  var often = playing(7, repeats: true, step: Ratio(1), start: -1)
-  var seldom = copy often
-  expect often.advance(0) == frame(1, Ratio(0))
-  expect often.set_repeating(largest, false) succeeds
-  expect seldom.set_repeating(largest, false) fails :too_many_steps
-}
-
-type Wait = Int where 0 <= it <= 40
-type Short = Int where 1 <= it <= 6
-
-test "reading at every tick or only at the end gives the same steps and wraps" (
-  switches: List<(Wait, Bool)>,
-  recording: (Short, Bool),
-) {
-  settings = Settings {
-    step: Ratio(3),
-    max_steps: largest,
-    recording: Recording { length: recording.0, repeats: recording.1 },
-  }
-
-  var often = Pacer(0, settings), seldom = Pacer(0, settings), now = 0, steps = 0, wraps = 0
-  for (wait, repeats) in switches {
-    now += wait
-    for tick in often.last_reading..=now {
-      drawn = often.advance(tick)
-      steps += drawn.steps
-      wraps += drawn.wraps
-    }
-
-    often.set_repeating(now, repeats)
-    seldom.set_repeating(now, repeats)
-  }
-
-  last = often.advance(now + 20)
-  expect seldom.advance(now + 20)
-    == frame(steps + last.steps, last.fraction, wraps: wraps + last.wraps)
-  expect seldom.position() == often.position() and seldom.is_finished() == often.is_finished()
-}

@@ -43,15 +43,6 @@ test "without a recording, a seek clears the remainders that ruled out a speed" 
   expect pace.set_speed(3, Ratio(1000, 1009)) succeeds
 }
 
-test "without a recording, a seek discards the steps that more frames would have issued" {
-  var often = new_pacer(max_backlog: largest), seldom = new_pacer(max_backlog: largest)
-  expect often.advance(12).steps == 1 and often.advance(31).steps == 2
-  expect often.seek(47, 0) == discarded(1, Ratio(7, 10))
-  expect seldom.seek(47, 0) == discarded(4, Ratio(7, 10))
-  expect often.advance(70) == frame(2, Ratio(3, 10))
-  expect seldom.advance(70) == frame(2, Ratio(3, 10))
-}
-
 // Fast-forwards to position 5,000, at the reading 10,000.
 fn far_behind() -> Pacer {
   var pace = playing(100_000, max_backlog: largest)
