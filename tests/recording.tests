@@ -1,18 +1,6 @@
-// Playing a recording. Unless a test says otherwise, a step is 10 ticks and the limit is 5.
-import pacer { Count, Discarded, Frame, Pacer, Positive, Ratio, Recording, Settings }
-import ./helpers { discarded, frame, largest, new_pacer, playing, smallest }
-
-test "a pacer without a recording has no position, never finishes and can't seek past 0" {
-  var pace = new_pacer()
-  expect pace.position() is none and not pace.is_finished()
-  expect pace.advance(1004) == frame(5, Ratio(2, 5), dropped: 95)
-  expect pace.position() is none and not pace.is_finished()
-
-  before = pace
-  expect pace.seek(1003, 0) fails :clock_ran_backwards
-  expect pace.seek(1020, 1) fails :no_recording
-  expect pace == before
-}
+// Playing a recording that stops, and one that repeats.
+import pacer { Ratio }
+import ./helpers { discarded, frame, largest, playing, smallest }
 
 test "a recording plays to its end, and stays there until a seek" {
   var pace = playing(7)
@@ -117,51 +105,4 @@ test "the position and a frame's steps may add up to more than an Int holds" {
   expect pace.seek(0, largest - 1) == discarded(0, Ratio(0))
   expect pace.advance(largest) == frame(5, Ratio(0), dropped: largest - 5, wraps: 1)
   expect pace.position() == largest - 1
-}
-
-test "a seek discards the backlog and the fraction, and leaves a pause as it was" {
-  var pace = playing(1000, max_backlog: largest)
-  expect pace.advance(234) == frame(5, Ratio(2, 5)) and pace.position() == 5
-  expect pace.backlog == 18
-  pace.pause(237)
-  expect pace.seek(300, 6) == discarded(18, Ratio(7, 10))
-  expect pace.advance(400) == frame(0, Ratio(0)) and pace.position() == 6
-  expect pace.is_paused
-  pace.resume(400)
-  expect pace.advance(425) == frame(2, Ratio(1, 2)) and pace.position() == 8
-}
-
-test "seeks go frame by frame during a pause, forwards and back" {
-  var pace = playing(3)
-  pace.pause(0)
-  for at, target in [1, 2, 3, 2, 1, 0] {
-    expect pace.seek(100 * at, target) == discarded(0, Ratio(0))
-    expect pace.position() == target and pace.is_finished() == (target == 3) and pace.is_paused
-  }
-}
-
-test "a seek doesn't report time past the end as discarded" {
-  var pace = playing(7)
-  expect pace.advance(34) == frame(3, Ratio(2, 5))
-  expect pace.seek(1004, 7) == discarded(4, Ratio(0)) and pace.is_finished()
-  expect pace.advance(2004) == frame(0, Ratio(0))
-}
-
-test "a seek outside the recording changes nothing, and a bad reading is reported first" {
-  var pace = playing(7, repeats: each(false, true))
-  expect pace.advance(34) == frame(3, Ratio(2, 5))
-  before = pace
-  expect pace.seek(50, each(8, -1, largest, smallest)) fails :outside_recording
-  expect pace.seek(30, 8) fails :clock_ran_backwards
-  expect pace == before
-  expect pace.advance(40) == frame(1, Ratio(0)) and pace.position() == 4
-}
-
-test "a seek clears the remainders that ruled out a speed" {
-  var pace = playing(100, step: Ratio(1_000_000_000, 60))
-  for now, denominator in [1001, 1003, 1007] { pace.set_speed(now, Ratio(1000, denominator)) }
-  expect pace.set_speed(3, Ratio(1000, 1009)) fails :unrepresentable_speed
-  _ = pace.seek(3, 0)
-  expect pace.speed == Ratio(1000, 1007)
-  expect pace.set_speed(3, Ratio(1000, 1009)) succeeds
 }

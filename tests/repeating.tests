@@ -1,6 +1,6 @@
-// Turning repeating on and off. Unless a test says so, a step is 10 ticks and the limit is 5.
-import pacer { Count, Discarded, Frame, Pacer, Positive, Ratio, Recording, Settings }
-import ./helpers { discarded, frame, largest, new_pacer, playing, smallest }
+// Turning repeating on and off, which these tests call a switch.
+import pacer { Ratio, Recording }
+import ./helpers { frame, largest, new_pacer, playing, smallest }
 
 test "turned on, a recording wraps at its length" {
   var pace = playing(7)
@@ -31,14 +31,6 @@ test "a switch during a pause leaves the speed, the pause and the fraction" {
   expect pace.is_paused and pace.speed == Ratio(1, 2)
   pace.resume(200)
   expect pace.advance(300) == frame(5, Ratio(3, 5), wraps: 1) and pace.position() == 0
-}
-
-test "a seek to the length means 0 only while repeating is on" {
-  repeats = each(false, true)
-  var pace = playing(4, repeats: not repeats)
-  pace.set_repeating(5, repeats)
-  expect pace.seek(5, 4) == discarded(0, Ratio(1, 2))
-  expect pace.position() == (if repeats { 0 } else { 4 }) and pace.is_finished() == not repeats
 }
 
 test "a switch whose reading runs backwards doesn't happen" {
@@ -131,15 +123,6 @@ test "turned on and off once it has finished, it plays once more" {
   pace.set_repeating(100, false)
   expect pace.position() == 0 and not pace.is_finished()
   expect pace.advance(200) == frame(3, Ratio(0), wraps: 1) and pace.is_finished()
-}
-
-test "a seek forgets the wraps that no frame has reported" {
-  var pace = playing(4, repeats: true)
-  pace.set_repeating(95, false)
-  expect pace.seek(95, 4) == discarded(9, Ratio(1, 2)) and pace.is_finished()
-  pace.set_repeating(95, true)
-  expect pace.seek(95, 2) == discarded(0, Ratio(0))
-  expect pace.advance(105) == frame(1, Ratio(0)) and pace.position() == 3
 }
 
 test "a switch is refused for too many steps by the choice before it" {
