@@ -1,4 +1,7 @@
+// Frames, pauses and speeds. The other topics each have a file in tests/.
 import ./tests/helpers { frame, largest, new_pacer, smallest }
+
+// ## Steps and fractions
 
 test "irregular readings become whole steps and a fraction" {
   var pace = new_pacer(start: 1000)
@@ -20,32 +23,18 @@ test "a step may be shorter than a tick" {
   expect pace.advance(2) == frame(3, Ratio(0))
 }
 
-test "the limit drops whole steps and keeps the fraction" {
-  var pace = new_pacer(max_steps: 3)
-  expect pace.advance(39) == frame(3, Ratio(9, 10))
-  expect pace.advance(105) == frame(3, Ratio(1, 2), dropped: 4)
-  expect pace.advance(110) == frame(1, Ratio(0))
-}
-
-test "a clock that runs backwards is refused, and no time is counted twice" {
-  var pace = new_pacer()
-  expect pace.advance(25) == frame(2, Ratio(1, 2))
-  expect pace.advance(24) fails :clock_ran_backwards
-  expect pace.advance(30) == frame(1, Ratio(0))
-}
-
 test "one reading may span the whole range of an Int" {
   var pace = new_pacer(start: smallest, step: Ratio(2), max_steps: 1)
   expect pace.advance(largest) == frame(1, Ratio(1, 2), dropped: largest - 1)
 }
 
-test "a reading with too many steps is refused, and can be reached in stages" {
-  var pace = new_pacer(start: -1, step: Ratio(1), max_steps: largest)
-  before = pace
-  expect pace.advance(largest) fails :too_many_steps
-  expect pace == before
-  expect pace.advance(largest - 1).steps == largest
-  expect pace.advance(largest).steps == 1
+// ## The limit
+
+test "the limit drops whole steps and keeps the fraction" {
+  var pace = new_pacer(max_steps: 3)
+  expect pace.advance(39) == frame(3, Ratio(9, 10))
+  expect pace.advance(105) == frame(3, Ratio(1, 2), dropped: 4)
+  expect pace.advance(110) == frame(1, Ratio(0))
 }
 
 test "a backlog is paid off over later frames, and only what doesn't fit is dropped" {
@@ -57,16 +46,7 @@ test "a backlog is paid off over later frames, and only what doesn't fit is drop
   expect pace.backlog == 0
 }
 
-test "the backlog counts toward a reading that has too many steps" {
-  var pace = new_pacer(step: Ratio(1), max_steps: 1, max_backlog: largest)
-  expect pace.advance(largest) == frame(1, Ratio(0))
-  expect pace.backlog == largest - 1
-
-  pace = new_pacer(start: -2, step: Ratio(1), max_steps: 1, max_backlog: largest)
-  expect pace.advance(largest - 2) == frame(1, Ratio(0))
-  expect pace.advance(largest) fails :too_many_steps
-  expect pace.advance(largest - 1) == frame(1, Ratio(0))
-}
+// ## Pauses
 
 test "a pause takes effect at its own reading, and the time in it doesn't count" {
   var pace = new_pacer()
@@ -94,20 +74,13 @@ test "a pause between frames doesn't get around the limit" {
   expect pace.advance(70) == frame(3, Ratio(0), dropped: 2)
 }
 
-test "a pause or a resume that's refused doesn't happen" {
-  var pace = new_pacer(start: 10)
-  expect pace.pause(9) fails :clock_ran_backwards
-  expect not pace.is_paused
-  pace.pause(20)
-  expect pace.resume(19) fails :clock_ran_backwards
-  expect pace.is_paused
-}
-
 test "a pause may be of any length" {
   var pace = new_pacer(start: smallest, step: Ratio(1))
   pace.pause(smallest)
   expect pace.advance(largest) == frame(0, Ratio(0))
 }
+
+// ## Speeds
 
 test "a speed applies from its own reading" {
   var pace = new_pacer()
@@ -174,59 +147,10 @@ test "a speed that would leave no way back to normal speed is refused" {
   expect pace.set_speed(0, Ratio(1, largest)) fails :unrepresentable_speed
 }
 
-test "the longest wait at the highest speed is refused without overflowing" {
-  var pace = new_pacer(start: smallest, step: Ratio(1))
-  pace.set_speed(smallest, Ratio(largest))
-  expect pace.advance(largest) fails :too_many_steps
-}
-
-test "a bad reading is reported before a bad speed" {
-  var pace = new_pacer(step: Ratio(2))
-  pace.set_speed(0, Ratio(4))
-  too_fine = Ratio(1, largest)
-  expect pace.set_speed(-1, too_fine) fails :clock_ran_backwards
-  expect pace.set_speed(largest, too_fine) fails :too_many_steps
-  expect pace.set_speed(1, too_fine) fails :unrepresentable_speed
-}
-
-test "a tick at the highest speed can be taken once the backlog is paid" {
-  var pace = new_pacer(step: Ratio(1), max_steps: largest - 1, max_backlog: largest)
-  pace.set_speed(0, Ratio(largest))
-  expect pace.advance(1) == frame(largest - 1, Ratio(0))
-  expect pace.advance(2) fails :too_many_steps
-  expect pace.advance(1) == frame(1, Ratio(0))
-  expect pace.advance(2) == frame(largest - 1, Ratio(0))
-}
-
 test "a slider in thousandths is never refused, on a nanosecond clock" (moves: List<(u32, u16)>) {
   var pace = new_pacer(step: Ratio(1_000_000_000, 60))
   for (wait, thousandths) in moves {
     pace.set_speed(pace.last_reading + wait, Ratio(thousandths, 1000))
     expect 1000 % pace.scale == 0
   }
-}
-
-test "a clock that was reset carries on with the time that was held" {
-  var pace = new_pacer(start: 1000, max_steps: 1, max_backlog: 5)
-  expect pace.advance(1025) == frame(1, Ratio(1, 2))
-  expect pace.advance(3) fails :clock_ran_backwards
-  pace.reset_clock(3)
-  expect pace.advance(4) == frame(1, Ratio(3, 5))
-}
-
-test "a reset skips a gap that has too many steps" {
-  var pace = new_pacer(step: Ratio(2))
-  pace.set_speed(1, Ratio(4))
-  expect pace.advance(largest - 1) fails :too_many_steps
-  pace.reset_clock(largest - 1)
-  expect pace.advance(largest) == frame(2, Ratio(1, 2))
-}
-
-test "a stray backwards reading leaves no trace, whichever call brings it" {
-  var pace = new_pacer()
-  expect pace.advance(14) == frame(1, Ratio(2, 5))
-  expect pace.advance(3) fails :clock_ran_backwards
-  expect pace.pause(13) fails :clock_ran_backwards
-  expect pace.set_speed(0, Ratio(2)) fails :clock_ran_backwards
-  expect pace.advance(37) == frame(2, Ratio(7, 10))
 }

@@ -1,7 +1,5 @@
 // What README.md shows and promises, from where a user stands.
-import pacer { Count, Frame, Pacer, Positive, Ratio, Recording, Refusal, Settings }
-import sim
-import tasks
+import pacer { Frame, Pacer, Ratio, Recording, Settings }
 
 test "the example gives the answers in its comments" {
   var pace = Pacer(0, Settings { step: Ratio(1000, 60), max_steps: 5 })
@@ -143,51 +141,3 @@ test "four unrelated speeds can leave no room for a fifth, even an hour later" {
   _ = pace.advance(pace.last_reading + 3_600_000_000_000)
   expect pace.set_speed(pace.last_reading, Ratio(999, 1000)) fails :unrepresentable_speed
 }
-
-expect "{Refusal.clock_ran_backwards}" == "the clock reads less than it did before"
-expect "{Refusal.too_many_steps}" == "more steps are due than an Int can count"
-expect "{Refusal.unrepresentable_speed}" == "time can't be counted exactly at that speed"
-expect "{Refusal.no_recording}" == "the pacer has no recording"
-expect "{Refusal.outside_recording}" == "that position is outside the recording"
-
-// Builds settings from numbers that nothing has checked.
-fn panics_on(
-  above: Int = 1,
-  below: Int = 1,
-  max_steps: Int = 1,
-  max_backlog: Int = 0,
-  length: Int = 1,
-) -> Bool {
-  sim.allow_panics(1)
-  _ = tasks.isolated(() => Settings {
-    step: Ratio(above, below),
-    max_steps,
-    max_backlog,
-    recording: Recording { length },
-  }) catch stop {
-    return stop.reason is :panic
-  }
-
-  false
-}
-
-test "a step of zero is rejected, but the shortest one isn't" {
-  expect panics_on(above: 0)
-  expect not panics_on(above: 1, below: Int.max_value())
-}
-
-test "a number outside its type's range is rejected" {
-  expect not panics_on(above: 1, below: 1, max_steps: 1, max_backlog: 0)
-  expect panics_on(above: -1)
-  expect panics_on(below: each(0, -1))
-  expect panics_on(max_steps: 0)
-  expect panics_on(max_backlog: -1)
-}
-
-test "a recording with no steps is rejected, but the longest one isn't" {
-  expect panics_on(length: each(0, -1))
-  expect not panics_on(length: Int.max_value())
-}
-
-expect Count.of(0) == 0 and Count.of(-1) is none
-expect Positive.of(1) == 1 and Positive.of(0) is none
