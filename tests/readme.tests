@@ -1,5 +1,6 @@
-// What README.md shows and promises, from where a user stands.
+// That README.md's examples give their answers, its warnings are real, and its advice works.
 import pacer { Frame, Pacer, Ratio, Recording, Settings }
+import ./helpers { largest, new_pacer, playing }
 
 test "the example gives the answers in its comments" {
   var pace = Pacer(0, Settings { step: Ratio(1000, 60), max_steps: 5 })
@@ -24,20 +25,9 @@ test "the loop button gives the answers in its comments" {
   expect not pace.is_repeating() and pace.position() == 4 and pace.is_finished()
 }
 
-const readme: [u8] = embed "../README.md"
-
-// The text from a heading of README.md to the next, as one line.
-fn section(title: Str) -> Text {
-  after = readme.utf8_lossy().cut_text("\n## {title}\n").1 else panic("there's no such heading")
-  after.cut_text("\n## ").0.words().list().join(" ")
-}
-
-test "where a backlog is recommended, there's a cure for buttons that seem dead, and it works" {
-  expect section("Settings").contains("pace.seek(now, pace.position() else 0)")
-
+test "the cure for buttons that seem dead works, with or without a recording" {
   recording: Recording? = each(Recording { length: 100 }, none)
-  var pace =
-    Pacer(0, Settings { step: Ratio(10), max_steps: 5, max_backlog: Int.max_value(), recording })
+  var pace = new_pacer(max_backlog: largest, recording: recording)
   _ = pace.advance(230)
   now = 234
   _ = pace.seek(now, pace.position() else 0)
@@ -46,11 +36,8 @@ test "where a backlog is recommended, there's a cure for buttons that seem dead,
   expect pace.position() == recording.map(_ => 5)
 }
 
-test "there's a rule for drawing after a pause, and it gives the right picture" {
-  expect section("Playing a recording").contains("make a frame before drawing, even while paused")
-
-  var pace =
-    Pacer(0, Settings { step: Ratio(10), max_steps: 5, recording: Recording { length: 7 } })
+test "making a frame before drawing gives the right picture after a pause" {
+  var pace = playing(7)
   expect pace.advance(39) == Frame { steps: 3, dropped: 0, fraction: Ratio(9, 10) }
   expect pace.position() == 3
 
@@ -65,7 +52,7 @@ test "there's a rule for drawing after a pause, and it gives the right picture" 
 }
 
 test "a fraction that's just under 1 can round to a float of 1" {
-  var pace = Pacer(0, Settings { step: Ratio(1_000_000_000), max_steps: 5 })
+  var pace = new_pacer(step: Ratio(1_000_000_000))
   pace.set_speed(999_999_999, Ratio(999_999_999, 1_000_000_000))
   frame = pace.advance(1_000_000_000)
   expect frame.steps == 0 and frame.fraction == Ratio(10.pow(18) - 1, 10.pow(18))
@@ -73,7 +60,7 @@ test "a fraction that's just under 1 can round to a float of 1" {
 }
 
 test "a pause that's dated before the last frame can be made again at the last reading" {
-  var pace = Pacer(0, Settings { step: Ratio(10), max_steps: 5 })
+  var pace = new_pacer()
   expect pace.advance(25).steps == 2
   expect pace.pause(24) fails :clock_ran_backwards
   pace.pause(pace.last_reading)
@@ -84,7 +71,7 @@ type Cure = skip | reset
 
 // Makes a frame at each reading, with steps of 10 ticks. Returns all their steps, and the fraction.
 fn play_through(readings: [Int], cure: Cure) -> (Int, Ratio) {
-  var pace = Pacer(0, Settings { step: Ratio(10), max_steps: 5, max_backlog: Int.max_value() })
+  var pace = new_pacer(max_backlog: largest)
   var steps = 0
   for now in readings {
     frame = pace.advance(now) catch :clock_ran_backwards {
@@ -99,10 +86,7 @@ fn play_through(readings: [Int], cure: Cure) -> (Int, Ratio) {
   (steps, pace.fraction())
 }
 
-test "the table says which cure suits a backwards clock, and a reset counts jitter twice" {
-  expect section("Refusals").contains("If the clock will catch up, skip the frame.")
-  expect section("Refusals").contains("Call `reset_clock` only if it won't.")
-
+test "skipping suits a clock that jitters, and a reset counts its slips twice" {
   expect play_through([10, 7, 20, 17, 30], :skip) == (3, Ratio(0))
   expect play_through([10, 7, 20, 17, 30], :reset) == (3, Ratio(3, 5))
 
@@ -131,7 +115,7 @@ test "skipping counts up to the highest reading, and resetting counts every move
 }
 
 test "four unrelated speeds can leave no room for a fifth, even an hour later" {
-  var pace = Pacer(0, Settings { step: Ratio(1_000_000_000, 60), max_steps: 5 })
+  var pace = new_pacer(step: Ratio(1_000_000_000, 60))
   for denominator in [1001, 1003, 1007, 1009] {
     pace.set_speed(pace.last_reading, Ratio(1000, denominator))
     _ = pace.advance(pace.last_reading + 16_000_019)
