@@ -198,18 +198,37 @@ table call_for(action: Action, speed: Ratio) -> Call {
   :reset_clock            | _ => :reset_clock
 }
 
-test "it agrees with the model in everyday use" (
-  step: (Several, Several),
-  max_steps: Several,
-  max_backlog: Few,
-  actions: List<(Wait, Action, Few, Several)>,
-) {
+// Each action comes at the reading that it gives.
+fn calls_at_readings(actions: [(Int, Action, Count, Positive)]) -> List<(Int, Call)> {
+  actions.map(((now, action, above, below)) => { (now, call_for(action, Ratio(above, below))) })
+}
+
+// Each action comes after the wait that it gives, on a clock that starts at 0.
+fn calls_after_waits(actions: [(Wait, Action, Few, Several)]) -> List<(Int, Call)> {
   var now = 0, calls = List<(Int, Call)>()
   for (wait, action, above, below) in actions {
     now += wait
     calls.push((now, call_for(action, Ratio(above, below))))
   }
 
+  calls
+}
+
+// A target that's drawn freely is seldom in a short recording, so this moves each to one that's
+// inside or just outside.
+fn with_seeks_near(length: Count, calls: [(Int, Call)]) -> List<(Int, Call)> {
+  calls.map(((now, call)) => {
+    (now, if call is :seek(target) { Call.seek(target.floor_mod(length + 3) - 1) } else { call })
+  })
+}
+
+test "it agrees with the model in everyday use" (
+  step: (Several, Several),
+  max_steps: Several,
+  max_backlog: Few,
+  actions: List<(Wait, Action, Few, Several)>,
+) {
+  calls = calls_after_waits(actions)
   compare(0, Settings { step: Ratio(step.0, step.1), max_steps, max_backlog }, calls)
 }
 
@@ -221,8 +240,7 @@ test "it agrees with the model on numbers of any size" (
   actions: List<(Int, Action, Count, Positive)>,
   is_in_order: Bool,
 ) {
-  var calls =
-    actions.map(((now, action, above, below)) => { (now, call_for(action, Ratio(above, below))) })
+  var calls = calls_at_readings(actions)
 
   // Most readings would run backwards if they were never sorted.
   if is_in_order { calls.sort_by(((now, _)) => now) }
@@ -230,12 +248,6 @@ test "it agrees with the model on numbers of any size" (
 }
 
 type Short = Int where 1 <= it <= 40
-
-// A target that's drawn freely is seldom in a short recording, so this moves it to one that's
-// inside or just outside.
-fn near(length: Count, call: Call) -> Call {
-  if call is :seek(target) { :seek(target.floor_mod(length + 3) - 1) } else { call }
-}
 
 test "it agrees with the model on a short recording" (
   step: (Several, Several),
@@ -245,12 +257,7 @@ test "it agrees with the model on a short recording" (
   repeats: Bool,
   actions: List<(Wait, Action, Few, Several)>,
 ) {
-  var now = 0, calls = List<(Int, Call)>()
-  for (wait, action, above, below) in actions {
-    now += wait
-    calls.push((now, near(length, call_for(action, Ratio(above, below)))))
-  }
-
+  calls = with_seeks_near(length, calls_after_waits(actions))
   recording = Recording { length, repeats }
   compare(0, Settings { step: Ratio(step.0, step.1), max_steps, max_backlog, recording }, calls)
 }
@@ -261,12 +268,7 @@ test "it agrees with the model on seeks to 0 and next to it, with no recording" 
   max_backlog: Count,
   actions: List<(Wait, Action, Few, Several)>,
 ) {
-  var now = 0, calls = List<(Int, Call)>()
-  for (wait, action, above, below) in actions {
-    now += wait
-    calls.push((now, near(length: 0, call: call_for(action, Ratio(above, below)))))
-  }
-
+  calls = with_seeks_near(length: 0, calls: calls_after_waits(actions))
   compare(0, Settings { step: Ratio(step.0, step.1), max_steps, max_backlog }, calls)
 }
 
@@ -295,11 +297,7 @@ test "it agrees with the model on a recording of any size" (
   recording: Recording,
   actions: List<(Int, Action, Count, Positive)>,
 ) {
-  var calls = List<(Int, Call)>()
-  for (now, action, above, below) in actions.sorted_by(action => action.0) {
-    calls.push((now, call_for(action, Ratio(above, below))))
-  }
-
+  calls = calls_at_readings(actions.sorted_by(action => action.0))
   compare(start, Settings { step: Ratio(step.0, step.1), max_steps, max_backlog, recording }, calls)
 }
 
