@@ -74,6 +74,14 @@ test "a pause between frames doesn't get around the limit" {
   expect pace.advance(70) == frame(3, Ratio(0), dropped: 2)
 }
 
+test "the steps from before a pause come out under the limit during it" {
+  var pace = new_pacer(max_backlog: 2)
+  pace.pause(104)
+  expect pace.advance(200) == frame(5, Ratio(2, 5), dropped: 3) and pace.backlog == 2
+  expect pace.advance(300) == frame(2, Ratio(2, 5))
+  expect pace.advance(400) == frame(0, Ratio(2, 5))
+}
+
 test "a pause may be of any length" {
   var pace = new_pacer(start: smallest, step: Ratio(1))
   pace.pause(smallest)

@@ -80,6 +80,12 @@ test "a repeating recording wraps with no time lost, and counts wraps in dropped
   expect pace.seek(173, 4) == discarded(0, Ratio(3, 10)) and pace.position() == 0
 }
 
+test "a recording repeats on a clock that starts below 0, with a step between two ticks" {
+  var pace = playing(3, repeats: true, step: Ratio(7, 2), start: -50)
+  expect pace.advance(-38) == frame(3, Ratio(3, 7), wraps: 1) and pace.position() == 0
+  expect pace.advance(0) == frame(5, Ratio(2, 7), dropped: 6, wraps: 3) and pace.position() == 2
+}
+
 test "waiting steps don't wrap until they come out" {
   var pace = playing(4, repeats: true, max_backlog: largest)
   expect pace.advance(130) == frame(5, Ratio(0), wraps: 1) and pace.position() == 1

@@ -100,6 +100,30 @@ test "a backlog of several laps comes out under the limit, or is dropped, before
   expect pace.advance(1000) == frame(5, Ratio(0), dropped: 11, wraps: 3) and pace.is_finished()
 }
 
+test "a reset of the clock keeps the laps from before the switch" {
+  var pace = playing(4, repeats: true)
+  pace.set_repeating(95, false)
+  pace.reset_clock(0)
+  expect pace.advance(5) == frame(5, Ratio(0), dropped: 5, wraps: 2) and pace.position() == 2
+  expect pace.advance(100) == frame(2, Ratio(0)) and pace.is_finished()
+}
+
+test "switched off, on and off with no frames between, it plays all the laps that came due" {
+  var pace = playing(4, repeats: true, max_backlog: largest)
+  for (now, repeats) in [(55, false), (105, true), (130, false)] {
+    pace.set_repeating(now, repeats)
+  }
+
+  expect pace.backlog == 10 and pace.fraction() == Ratio(1, 2)
+  for (steps, wraps, position) in [(5, 1, 1), (5, 1, 2), (2, 0, 4)] {
+    expect not pace.is_finished()
+    expect pace.advance(1000) == frame(steps, Ratio(0), wraps: wraps)
+      and pace.position() == position
+  }
+
+  expect pace.is_finished()
+}
+
 test "turned on after the end, the time since the end doesn't count" {
   var pace = playing(3)
   pace.set_repeating(104, true)
@@ -114,6 +138,15 @@ test "turned on once it has finished, it wraps at once, and the next frame repor
   expect pace.position() == 0 and not pace.is_finished()
   expect pace.advance(104) == frame(0, Ratio(0), wraps: 1) and pace.position() == 0
   expect pace.advance(119) == frame(1, Ratio(1, 2)) and pace.position() == 1
+}
+
+test "a wrap that no frame has reported outlasts a refused seek and a pause" {
+  var pace = playing(3)
+  expect pace.advance(30) == frame(3, Ratio(0)) and pace.is_finished()
+  pace.set_repeating(40, true)
+  expect pace.seek(45, 4) fails :outside_recording
+  pace.pause(46)
+  expect pace.advance(60) == frame(0, Ratio(3, 5), wraps: 1) and pace.position() == 0
 }
 
 test "turned on and off once it has finished, it plays once more" {

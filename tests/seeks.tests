@@ -16,6 +16,16 @@ test "a seek discards the backlog and the fraction, and leaves a pause as it was
   expect pace.advance(425) == frame(2, Ratio(1, 2)) and pace.position() == 8
 }
 
+test "a seek leaves a speed of zero as it was, and that isn't a pause" {
+  var pace = playing(7)
+  pace.set_speed(25, Ratio(0))
+  expect pace.seek(100, 3) == discarded(2, Ratio(1, 2))
+  expect pace.advance(500) == frame(0, Ratio(0)) and pace.position() == 3 and not pace.is_paused
+  pace.set_speed(500, Ratio(3))
+  expect pace.advance(505) == frame(1, Ratio(1, 2)) and pace.position() == 4
+  expect pace.advance(600) == frame(3, Ratio(0)) and pace.is_finished()
+}
+
 test "seeks go frame by frame during a pause, forwards and back" {
   var pace = playing(3)
   pace.pause(0)
@@ -89,6 +99,12 @@ test "without a recording, a seek to 0 throws away the backlog from a stray read
   expect pace.seek(115, 0) == discarded(359_990, Ratio(1, 2))
   expect pace.advance(127) == frame(1, Ratio(1, 5)) and pace.backlog == 0
   expect pace.position() is none and not pace.is_finished() and not pace.is_repeating()
+}
+
+test "without a recording, a seek discards all that's due, whatever the limit and the backlog" {
+  var pace = new_pacer()
+  expect pace.seek(1234, 0) == discarded(123, Ratio(2, 5))
+  expect pace.advance(1250) == frame(1, Ratio(3, 5))
 }
 
 test "without a recording, only a seek to 0 is accepted, and it leaves the speed and the pause" {
