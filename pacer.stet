@@ -7,7 +7,9 @@ pub module
 
 must not panic
 
-part proofs/accounting, proofs/speeds
+// The types and the calls are here. counting.stet has their helpers, and terms.stet defines the
+// terms that their claims use.
+part counting, terms, proofs/accounting, proofs/speeds
 
 import ./divisors
 import ./exact { whole }
@@ -109,10 +111,6 @@ pub type Pacer {
   } else {
     @wraps_owed == 0
   }
-
-// A step's parts have to fit in an Int. So does the rate at normal speed, whatever the speed is
-// now, so that there's always a way back to it.
-fn finest_scale(step: Ratio) -> Int { Int.max_value() / max(step.numerator, step.denominator) }
 
 // Starts counting from the reading `now`, unpaused and at normal speed.
 pub fn Pacer.new(now: Int, settings: Settings) -> Pacer {
@@ -365,245 +363,4 @@ pub fn Pacer.reset_clock(edit self, now: Int) {
   claim @can_read(now) by { readable_in_parts(self, now) }
 
   @last_reading = now
-}
-
-fn Pacer.parts_per_step(self) -> Positive { @settings.step.numerator * @scale }
-
-// How many more steps come out before the recording stops, or none if nothing will stop.
-fn Pacer.steps_to_end(self) -> i128? {
-  recording = try @settings.recording
-  if recording.repeats { return none }
-
-  to_next_end = recording.length - @playhead
-  if @wraps_owed == 0 { to_next_end } else { to_next_end + i128(@wraps_owed) * recording.length }
-}
-
-// Returns where some steps take the playhead, and how many times it wraps on the way.
-fn move_on(
-  recording: Recording?,
-  playhead: Count,
-  wraps_owed: u64,
-  steps: Count,
-) -> (Count, Count) {
-  proved require if recording is some(Recording { length, repeats }) {
-    playhead <= length and (repeats or playhead + steps <= (wraps_owed + 1) * length)
-  }
-
-  Recording { length, repeats } = recording else return (0, 0)
-
-  // The sum needn't fit in an Int until it's wrapped.
-  reach = i128(playhead) + steps
-  if (not repeats and wraps_owed == 0) or reach < length { return (Int(reach), 0) }
-
-  // A wrap that a frame's count has no room for waits for the next frame.
-  var wraps = min(reach / length, Int.max_value())
-  if not repeats { wraps = min(wraps, wraps_owed) }
-  (Int(reach - wraps * length), Int(wraps))
-}
-
-// Changes to the coarsest scale that suits both the time that's held and the new speed.
-fn Pacer.rescale(edit self, speed: Ratio) fails Refusal {
-  claim @held().equals((old self).held())
-  claim succeeds == is_representable(@settings.step, (old self).held(), speed)
-  claim if speed.exact().equals(whole(1)) { succeeds }
-  claim succeeds or fails :unrepresentable_speed
-
-  proof if speed.exact().equals(whole(1)) { ratio.has_least_denominator(speed, whole(1)) }
-
-  // Reducing first forgets the denominators of earlier speeds, unless they've left a remainder.
-  held = Ratio(@parts, @scale)
-
-  // On a scale of 1, a tick is worth `speed.numerator` times this many parts.
-  unit = Ratio(@settings.step.denominator, speed.denominator)
-
-  // The new scale is the least common multiple of the two denominators.
-  factors = Ratio(held.denominator, unit.denominator)
-  proof only_the_least_scale_matters(self, speed, held, unit, factors)
-  scale = held.denominator.checked_mul(factors.denominator) else fail :unrepresentable_speed
-  if scale > finest_scale(@settings.step) { fail :unrepresentable_speed }
-
-  rate = (unit.numerator * factors.numerator).checked_mul(speed.numerator)
-    else fail :unrepresentable_speed
-  prove held.numerator * factors.denominator < @settings.step.numerator * scale
-  self = Pacer { ..self, speed, scale, rate, parts: held.numerator * factors.denominator }
-}
-
-// Adds the time since the last reading to the time that's held, up to where the recording stops.
-// Without `inline`, a frame takes about a quarter longer.
-inline fn Pacer.accrue(edit self, now: Int) fails Refusal {
-  claim succeeds == (old self).can_read(now)
-  claim if fails refusal { refusal == (old self).reason_to_refuse(now) }
-  claim if succeeds { is_accounted_for(old self, self, now, released: 0) } by {
-    if succeeds { accruing_adds_up(old self, self, now) }
-  }
-
-  if now < @last_reading { fail :clock_ran_backwards }
-
-  ticks = if @is_paused { 0 } else { i128(now) - @last_reading }
-
-  proof readable_in_parts(self, now)
-
-  // Two readings are less than 2^64 apart and the rate is below 2^63, so this fits.
-  parts = @parts + ticks * @rate
-  due = @backlog + parts / @parts_per_step()
-  if @steps_to_end() is some(left) and due >= left {
-    proof readable_at_end(self, now, left)
-    @backlog = Int.of(left) else fail :too_many_steps
-    @parts = 0
-  } else {
-    @backlog = Int.of(due) else fail :too_many_steps
-    @parts = Int(parts % @parts_per_step())
-  }
-
-  @last_reading = now
-}
-
-// The claims are written in these terms, which are never compiled. Times are in ticks.
-
-// The time that's held, which is the backlog and the fraction.
-pub spec fn Pacer.held(self) -> Exact {
-  Exact {
-    top: @backlog * @settings.step.numerator * @scale + @parts,
-    bottom: @settings.step.denominator * @scale,
-  }
-}
-
-// The unpaused time from the last reading to `now`, scaled by the speed.
-pub spec fn Pacer.earned_by(self, now: Int) -> Exact {
-  whole(if @is_paused { 0 } else { now - @last_reading }).times(@speed.exact())
-}
-
-// The time that would be held at `now`.
-pub spec fn Pacer.held_at(self, now: Int) -> Exact {
-  @settings.cut_at_end(@held().plus(@earned_by(now)), start: @into_last_lap())
-}
-
-// The position after the last frame or seek, if there's a recording.
-pub spec fn Pacer.played(self) -> Int { @playhead }
-
-// How many wraps frames have yet to report, if the recording stops.
-pub spec fn Pacer.owed(self) -> Int { @wraps_owed }
-
-// How many wraps the position has made ahead of the frame that will report them.
-pub spec fn Pacer.early_wraps(self) -> Int {
-  recording = @settings.recording else return 0
-  if @played() == recording.length and (recording.repeats or @owed() > 0) { 1 } else { 0 }
-}
-
-// The position, counted from the start of the lap that it stops in. It's negative before that lap.
-pub spec fn Pacer.into_last_lap(self) -> Int { @played() - @settings.steps_in(laps: @owed()) }
-
-pub spec fn Settings.steps_in(self, laps: Int) -> Int {
-  if @recording is some(recording) { laps * recording.length } else { 0 }
-}
-
-pub spec fn Settings.switched(self, repeats: Bool) -> Settings {
-  recording = @recording else return self
-  Settings { ..self, recording: Recording { length: recording.length, repeats } }
-}
-
-pub spec fn Settings.stops(self) -> Bool { @recording is some(recording) and not recording.repeats }
-
-// What's left of a time that runs from the position `start`, without any past a stopping
-// recording's end.
-pub spec fn Settings.cut_at_end(self, time: Exact, start: Int) -> Exact {
-  if @recording is some(recording) and not recording.repeats {
-    return time.at_most(whole(recording.length - start).times(@step.exact()))
-  }
-
-  time
-}
-
-// Whether `target` is a position in the recording.
-pub spec fn Settings.has_position(self, target: Int) -> Bool {
-  @recording is some(recording) and 0 <= target <= recording.length
-}
-
-pub spec fn Settings.can_seek_to(self, target: Int) -> Bool { target == 0 or @has_position(target) }
-
-// The position after a seek to `target`.
-pub spec fn Settings.landing_for(self, target: Int) -> Int {
-  if @recording is some(recording) and recording.repeats {
-    target % recording.length
-  } else {
-    target
-  }
-}
-
-pub spec fn Discarded.time(self, step: Ratio) -> Exact {
-  whole(@steps).plus(@fraction.exact()).times(step.exact())
-}
-
-// Whether a reading isn't earlier than the last, and leaves fewer than 2^63 steps due.
-pub spec fn Pacer.can_read(self, now: Int) -> Bool {
-  too_long = whole(1 << 63).times(@settings.step.exact())
-  now >= @last_reading and @held_at(now).is_less_than(too_long)
-}
-
-// Whether a speed can be represented along with the time that would be held at `now`.
-pub spec fn Pacer.can_represent(self, now: Int, speed: Ratio) -> Bool {
-  is_representable(@settings.step, @held_at(now), speed)
-}
-
-// The rule for speeds, as README.md gives it. If any common denominator fits, so does the least.
-pub spec fn is_representable(step: Ratio, held: Exact, speed: Ratio) -> Bool {
-  opaque
-  any n: Int {
-    n >= 1
-      and is_on_scale(n, step, speed.exact())
-      and is_on_scale(n, step, held)
-      and fits(n, step, speed)
-  }
-}
-
-// Whether a time is a whole number of parts on the scale n. A speed is the time that a tick earns.
-pub spec fn is_on_scale(n: Int, step: Ratio, time: Exact) -> Bool {
-  whole(n * step.denominator).times(time).is_whole()
-}
-
-// With a step of a/b, whether a×n, b×n and b×n×speed all fit in an Int.
-pub spec fn fits(n: Int, step: Ratio, speed: Ratio) -> Bool {
-  step.numerator * n <= Int.max_value()
-    and step.denominator * n <= Int.max_value()
-    and step.denominator * n * speed.numerator <= Int.max_value() * speed.denominator
-}
-
-// Why a call at `now` is refused, if it is. The speed is only blamed when the reading is good.
-pub spec fn Pacer.reason_to_refuse(self, now: Int) -> Refusal {
-  if now < @last_reading { return :clock_ran_backwards }
-  if @can_read(now) { :unrepresentable_speed } else { :too_many_steps }
-}
-
-pub spec fn Pacer.reason_to_refuse_seek(self, now: Int) -> Refusal {
-  if not @can_read(now) { return @reason_to_refuse(now) }
-  if @settings.recording is none { :no_recording } else { :outside_recording }
-}
-
-// Whether the position has gone on by `steps`, less the length for each wrap.
-pub spec fn has_moved(before: Pacer, after: Pacer, steps: Int, wraps: Int) -> Bool {
-  recording = before.settings.recording else return wraps == 0
-  after.played() == before.played() + steps - wraps * recording.length
-    and after.owed() == if recording.repeats { 0 } else { before.owed() - wraps }
-}
-
-// Whether a switch took the reading `now`, and holds all the time that counted by then. If it ended
-// the repeats, it owes a wrap for each end that the steps that are due reach.
-pub spec fn has_switched(before: Pacer, after: Pacer, now: Int, repeats: Bool) -> Bool {
-  recording = before.settings.recording else return false
-  ends_reached = (after.played() + after.backlog) / recording.length
-  after.last_reading == now
-    and after.settings == before.settings.switched(repeats)
-    and after.held().equals(before.held_at(now))
-    and after.played() == before.played()
-    and after.owed()
-      == if repeats { 0 } else if recording.repeats { ends_reached } else { before.owed() }
-}
-
-// Whether a call took the reading `now`, and all the time that counts by then is either still held
-// or among the `released` steps, which were issued or dropped.
-pub spec fn is_accounted_for(before: Pacer, after: Pacer, now: Int, released: Int) -> Bool {
-  paid = whole(released).times(before.settings.step.exact())
-  after.last_reading == now
-    and after.settings == before.settings
-    and after.held().plus(paid).equals(before.held_at(now))
 }
