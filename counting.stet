@@ -8,10 +8,11 @@ fn Pacer.parts_per_step(self) -> Positive { @settings.step.numerator * @scale }
 fn finest_scale(step: Ratio) -> Int { Int.max_value() / max(step.numerator, step.denominator) }
 
 // Adds the time since the last reading to the time that's held, up to where the recording stops.
+// Every call that can be refused starts here, so it refuses just the readings that `advance` does.
 // Without `inline`, a frame takes about a quarter longer.
 inline fn Pacer.accrue(edit self, now: Int) fails Refusal {
-  claim succeeds == (old self).can_read(now)
-  claim if fails refusal { refusal == (old self).reason_to_refuse(now) }
+  claim succeeds == ((old self).refusal_of(:advance, now) is none)
+  claim if fails refusal { refusal == (old self).refusal_of(:advance, now) }
   claim if succeeds { is_accounted_for(old self, self, now, released: 0) } by {
     if succeeds { accruing_adds_up(old self, self, now) }
   }

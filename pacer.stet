@@ -9,7 +9,7 @@ must not panic
 
 // The types and the calls are here. counting.stet has their helpers, and terms.stet defines the
 // terms that their claims use.
-part counting, terms, proofs/accounting, proofs/speeds
+part counting, terms, retired_terms, proofs/accounting, proofs/speeds
 
 import ./divisors
 import ./exact { whole }
@@ -181,8 +181,8 @@ pub fn Pacer.is_finished(self) -> Bool {
 
 // Takes a reading, and issues the steps that are due, up to the limit.
 pub fn Pacer.advance(edit self, now: Int) -> Frame fails Refusal {
-  claim succeeds == (old self).can_read(now)
-  claim if fails refusal { refusal == (old self).reason_to_refuse(now) }
+  claim succeeds == ((old self).refusal_of(:advance, now) is none)
+  claim if fails refusal { refusal == (old self).refusal_of(:advance, now) }
   claim if fails { identical(self, old self) }
   claim @speed == old @speed and @is_paused == old @is_paused
   claim if succeeds {
@@ -235,8 +235,8 @@ pub fn Pacer.advance(edit self, now: Int) -> Frame fails Refusal {
 
 // Stops counting time from `now`. Steps that came due before then are still issued by `advance`.
 pub fn Pacer.pause(edit self, now: Int) fails Refusal {
-  claim succeeds == (old self).can_read(now)
-  claim if fails refusal { refusal == (old self).reason_to_refuse(now) }
+  claim succeeds == ((old self).refusal_of(:pause, now) is none)
+  claim if fails refusal { refusal == (old self).refusal_of(:pause, now) }
   claim if succeeds { @is_paused and @speed == old @speed } else { identical(self, old self) }
   claim if succeeds { is_accounted_for(old self, self, now, released: 0) }
   claim @position() == (old self).position()
@@ -247,8 +247,8 @@ pub fn Pacer.pause(edit self, now: Int) fails Refusal {
 
 // Counts time again from `now`.
 pub fn Pacer.resume(edit self, now: Int) fails Refusal {
-  claim succeeds == (old self).can_read(now)
-  claim if fails refusal { refusal == (old self).reason_to_refuse(now) }
+  claim succeeds == ((old self).refusal_of(:resume, now) is none)
+  claim if fails refusal { refusal == (old self).refusal_of(:resume, now) }
   claim if succeeds { not @is_paused and @speed == old @speed } else { identical(self, old self) }
   claim if succeeds { is_accounted_for(old self, self, now, released: 0) }
   claim @position() == (old self).position()
@@ -260,10 +260,10 @@ pub fn Pacer.resume(edit self, now: Int) fails Refusal {
 // Counts each tick after `now` as `speed` ticks. A paused pacer stays paused, and resumes at this
 // speed.
 pub fn Pacer.set_speed(edit self, now: Int, speed: Ratio) fails Refusal {
-  claim succeeds == ((old self).can_read(now) and (old self).can_represent(now, speed))
+  claim succeeds == ((old self).refusal_of(:set_speed(speed), now) is none)
+  claim if fails refusal { refusal == (old self).refusal_of(:set_speed(speed), now) }
   claim if fails { identical(self, old self) }
   claim if (old self).can_read(now) and speed.exact().equals(whole(1)) { succeeds }
-  claim if fails refusal { refusal == (old self).reason_to_refuse(now) }
   claim if succeeds { @speed == speed and @is_paused == old @is_paused }
   claim if succeeds { is_accounted_for(old self, self, now, released: 0) }
   claim @position() == (old self).position()
@@ -281,10 +281,9 @@ pub fn Pacer.set_speed(edit self, now: Int, speed: Ratio) fails Refusal {
 // Chooses whether the recording wraps at the ends that it reaches after `now`. If it's turned off,
 // steps that came due before then still wrap as `advance` issues them.
 pub fn Pacer.set_repeating(edit self, now: Int, repeats: Bool) fails Refusal {
-  claim succeeds == ((old self).can_read(now) and old @settings.recording is not none)
+  claim succeeds == ((old self).refusal_of(:set_repeating(repeats), now) is none)
   claim if fails refusal {
-    refusal
-      == if (old self).can_read(now) { :no_recording } else { (old self).reason_to_refuse(now) }
+    refusal == (old self).refusal_of(:set_repeating(repeats), now)
   }
 
   claim if fails { identical(self, old self) }
@@ -321,8 +320,8 @@ pub fn Pacer.set_repeating(edit self, now: Int, repeats: Bool) fails Refusal {
 // `now`. If the recording repeats, its length means 0. If there's no recording, the only target is
 // 0, and it just discards.
 pub fn Pacer.seek(edit self, now: Int, target: Int) -> Discarded fails Refusal {
-  claim succeeds == ((old self).can_read(now) and @settings.can_seek_to(target))
-  claim if fails refusal { refusal == (old self).reason_to_refuse_seek(now) }
+  claim succeeds == ((old self).refusal_of(:seek(target), now) is none)
+  claim if fails refusal { refusal == (old self).refusal_of(:seek(target), now) }
   claim if fails { identical(self, old self) }
   claim @settings == old @settings and @speed == old @speed and @is_paused == old @is_paused
   claim if succeeds {

@@ -6,21 +6,12 @@ must not panic
 
 import ./exact { Exact, whole }
 import ./pacer {
-  Count, Discarded, Frame, Pacer, Positive, Ratio, Refusal, Settings, fits, has_moved, has_switched,
-  is_accounted_for, is_on_scale,
+  Call, Count, Discarded, Frame, Pacer, Positive, Ratio, Refusal, Settings, fits, has_moved,
+  has_switched, is_accounted_for, is_on_scale,
 }
 import ./ratio
 
 part proofs/scales, proofs/sessions
-
-pub type Call =
-  | advance
-  | pause
-  | resume
-  | set_speed(Ratio)
-  | set_repeating(Bool)
-  | seek(Int)
-  | reset_clock
 
 pub data Event { now: Int, call: Call }
 
@@ -463,27 +454,9 @@ fn attempt(edit subject: Pacer, event: Event) -> Outcome {
   make_call(edit subject, event) catch refusal { Outcome { refusal } }
 }
 
-spec fn accepts(subject: Pacer, event: Event) -> Bool {
-  match event.call {
-    :advance | :pause | :resume => subject.can_read(event.now)
-    :set_speed(speed) => subject.can_read(event.now) and subject.can_represent(event.now, speed)
-    :set_repeating(_) => subject.can_read(event.now) and subject.settings.recording is not none
-    :seek(target) => subject.can_read(event.now) and subject.settings.can_seek_to(target)
-    :reset_clock => true
-  }
-}
-
 fn make_call(edit subject: Pacer, event: Event) -> Outcome {
-  claim succeeds == accepts(old subject, event)
-  claim if fails refusal {
-    refusal
-      == if event.call is :seek(_) | :set_repeating(_) {
-        (old subject).reason_to_refuse_seek(event.now)
-      } else {
-        (old subject).reason_to_refuse(event.now)
-      }
-  }
-
+  claim succeeds == ((old subject).refusal_of(event.call, event.now) is none)
+  claim if fails refusal { refusal == (old subject).refusal_of(event.call, event.now) }
   claim if fails { identical(subject, old subject) }
   claim if succeeds {
     result.refusal is none and has_taken(old subject, subject, event, result)

@@ -74,15 +74,29 @@ pub spec fn Settings.landing_for(self, target: Int) -> Int {
 
 // ## Refusals
 
-// Why a call at `now` is refused, if it is. The speed is only blamed when the reading is good.
-pub spec fn Pacer.reason_to_refuse(self, now: Int) -> Refusal {
-  if now < @last_reading { return :clock_ran_backwards }
-  if @can_read(now) { :unrepresentable_speed } else { :too_many_steps }
-}
+// Names a call, for claims.
+pub type Call =
+  | advance
+  | pause
+  | resume
+  | set_speed(Ratio)
+  | set_repeating(Bool)
+  | seek(Int)
+  | reset_clock
 
-pub spec fn Pacer.reason_to_refuse_seek(self, now: Int) -> Refusal {
-  if not @can_read(now) { return @reason_to_refuse(now) }
-  if @settings.recording is none { :no_recording } else { :outside_recording }
+// Why a call at `now` is refused, or none if it's accepted. This is the table in README.md, row by
+// row. A reset can't be refused.
+pub spec fn Pacer.refusal_of(self, call: Call, now: Int) -> Refusal? {
+  match call {
+    :reset_clock => none
+    _ if now < @last_reading => :clock_ran_backwards
+    _ if not @can_read(now) => :too_many_steps
+    :set_speed(speed) if not @can_represent(now, speed) => :unrepresentable_speed
+    :set_repeating(_) if @settings.recording is none => :no_recording
+    :seek(target) if @settings.recording is none and target != 0 => :no_recording
+    :seek(target) if not @settings.can_seek_to(target) => :outside_recording
+    else => none
+  }
 }
 
 // Whether a reading isn't earlier than the last, and leaves fewer than 2^63 steps due.
@@ -91,12 +105,9 @@ pub spec fn Pacer.can_read(self, now: Int) -> Bool {
   now >= @last_reading and @held_at(now).is_less_than(too_long)
 }
 
-// Whether `target` is a position in the recording.
-pub spec fn Settings.has_position(self, target: Int) -> Bool {
-  @recording is some(recording) and 0 <= target <= recording.length
+pub spec fn Settings.can_seek_to(self, target: Int) -> Bool {
+  if @recording is some(recording) { 0 <= target <= recording.length } else { target == 0 }
 }
-
-pub spec fn Settings.can_seek_to(self, target: Int) -> Bool { target == 0 or @has_position(target) }
 
 // Whether a speed can be represented along with the time that would be held at `now`.
 pub spec fn Pacer.can_represent(self, now: Int, speed: Ratio) -> Bool {
