@@ -71,28 +71,37 @@ fn Pacer.steps_to_end(self) -> i128? {
   if recording.repeats { return none }
 
   to_next_end = recording.length - @playhead
-  if @wraps_owed == 0 { to_next_end } else { to_next_end + i128(@wraps_owed) * recording.length }
+  if @laps_left == 0 { to_next_end } else { to_next_end + i128(@laps_left) * recording.length }
 }
 
-// Returns where some steps take the playhead, and how many times it wraps on the way.
-fn move_on(
-  recording: Recording?,
-  playhead: Count,
-  wraps_owed: u64,
-  steps: Count,
-) -> (Count, Count) {
-  proved require if recording is some(Recording { length, repeats }) {
-    playhead <= length and (repeats or playhead + steps <= (wraps_owed + 1) * length)
+// Takes steps out of the backlog, and moves the position on by them. Returns the wraps for their
+// frame to report.
+inline fn Pacer.release(edit self, steps: Count) -> Count {
+  proved require steps <= @backlog
+
+  @backlog -= steps
+  Recording { length, repeats } = @settings.recording else return 0
+
+  var wraps = 0
+  if steps < length - @playhead or (not repeats and @laps_left == 0) {
+    @playhead += steps
+  } else {
+    // The sum needn't fit in an Int until it's wrapped.
+    reach = i128(@playhead) + steps
+    wraps = Int(reach / length)
+    if not repeats {
+      wraps = min(wraps, @laps_left)
+      @laps_left -= wraps
+    }
+
+    @playhead = Int(reach - i128(wraps) * length)
   }
 
-  Recording { length, repeats } = recording else return (0, 0)
+  // If the count has no room for an early wrap, that waits for the next frame.
+  if @has_early_wrap and wraps < Int.max_value() {
+    @has_early_wrap = false
+    wraps += 1
+  }
 
-  // The sum needn't fit in an Int until it's wrapped.
-  reach = i128(playhead) + steps
-  if (not repeats and wraps_owed == 0) or reach < length { return (Int(reach), 0) }
-
-  // A wrap that a frame's count has no room for waits for the next frame.
-  var wraps = min(reach / length, Int.max_value())
-  if not repeats { wraps = min(wraps, wraps_owed) }
-  (Int(reach - wraps * length), Int(wraps))
+  wraps
 }

@@ -95,21 +95,43 @@ pub type Pacer {
   rate: Count,
   // How many parts of the next step have elapsed.
   parts: Count,
-  // Where the last frame or seek left the recording. It stays at 0 if there's none.
+  // The position, or 0 if there's no recording. It wraps as steps come out in a frame, which
+  // reports those wraps itself. So steps that are waiting have made no wraps yet, even if they
+  // reach the end.
   playhead: Count,
-  // The wraps that came due before repeating was turned off, and that no frame has reported yet.
-  // There can be 2^63 of them.
-  wraps_owed: u64,
+  // Whether the position has made a wrap that no frame has reported. That happens when repeating is
+  // turned on for a finished recording, which wraps with no step and no frame.
+  has_early_wrap: Bool,
+  // How many more times the position wraps before the recording stops. It's 0 unless repeating was
+  // turned off while the steps that were waiting already reached the end.
+  laps_left: Count,
 }
   claim @parts < @settings.step.numerator * @scale
   claim @rate * @speed.denominator == @settings.step.denominator * @scale * @speed.numerator
   claim @scale <= finest_scale(@settings.step)
-  claim if @settings.recording is some(recording) { @playhead <= recording.length }
-  claim if @settings.recording is some(recording) and not recording.repeats {
-    @wraps_owed * recording.length <= @playhead + @backlog
-      and @playhead + @backlog + min(@parts, 1) <= (@wraps_owed + 1) * recording.length
+
+  // The position is only at the length when the recording has finished. A frame has then reported
+  // every wrap, so there's never more than one early wrap.
+  claim if @settings.recording is some(recording) {
+    @playhead < recording.length
+      or (@playhead == recording.length
+        and not recording.repeats
+        and @laps_left == 0
+        and not @has_early_wrap)
   } else {
-    @wraps_owed == 0
+    not @has_early_wrap
+  }
+
+  claim if @settings.recording is some(recording) and not recording.repeats {
+    // Where the waiting steps take the position, and where it stops, if it's never wrapped.
+    reach = @playhead + @backlog
+    end = (@laps_left + 1) * recording.length
+
+    // Only steps that came due while it repeated can wrap, so those that are waiting already reach
+    // the last lap. No time counts past the end, so once they reach that, not even a part is held.
+    @laps_left * recording.length <= reach and (reach < end or (reach == end and @parts == 0))
+  } else {
+    @laps_left == 0
   }
 
 // Starts counting from the reading `now`, unpaused and at normal speed.
@@ -128,7 +150,8 @@ pub fn Pacer.new(now: Int, settings: Settings) -> Pacer {
     rate: settings.step.denominator,
     parts: 0,
     playhead: 0,
-    wraps_owed: 0,
+    has_early_wrap: false,
+    laps_left: 0,
   }
 }
 
@@ -158,8 +181,7 @@ pub fn Pacer.position(self) -> Count? {
   recording = try @settings.recording
   proof if not recording.repeats { holds_at_most(self, recording.length - @into_last_lap()) }
 
-  // If repeating was turned on at the end, it has wrapped, and the next frame will say so.
-  if @playhead == recording.length and @steps_to_end() != 0 { 0 } else { @playhead }
+  @playhead
 }
 
 // Whether there's a recording, and the last choice was for it to repeat.
@@ -225,11 +247,8 @@ pub fn Pacer.advance(edit self, now: Int) -> Frame fails Refusal {
 
   steps = min(@backlog, @settings.max_steps)
   excess = @backlog - steps
-  @backlog = min(excess, @settings.max_backlog)
-  dropped = excess - @backlog
-  (playhead, wraps) = move_on(@settings.recording, @playhead, @wraps_owed, steps + dropped)
-  @playhead = playhead
-  if @wraps_owed > 0 { @wraps_owed -= u64(wraps) }
+  dropped = excess - min(excess, @settings.max_backlog)
+  wraps = @release(steps + dropped)
   Frame { steps, dropped, fraction: @fraction(), wraps }
 }
 
@@ -304,16 +323,20 @@ pub fn Pacer.set_repeating(edit self, now: Int, repeats: Bool) fails Refusal {
   accrued.accrue(now)
   recording = @settings.recording else fail :no_recording
 
-  wraps_owed = if repeats {
+  laps_left = if repeats {
     0
   } else if recording.repeats {
-    u64((i128(accrued.playhead) + accrued.backlog) / recording.length)
+    Int((i128(@playhead) + accrued.backlog) / recording.length)
   } else {
-    accrued.wraps_owed
+    @laps_left
   }
 
   settings = Settings { ..@settings, recording: Recording { ..recording, repeats } }
-  self = Pacer { ..accrued, settings, wraps_owed }
+  self = if repeats and @is_finished() {
+    Pacer { ..accrued, settings, playhead: 0, has_early_wrap: true }
+  } else {
+    Pacer { ..accrued, settings, laps_left }
+  }
 }
 
 // Jumps to a position from 0 to the recording's length, and discards all the time that's held at
@@ -350,7 +373,7 @@ pub fn Pacer.seek(edit self, now: Int, target: Int) -> Discarded fails Refusal {
   }
 
   proof discarding_adds_up(self, accrued, now)
-  self = Pacer { ..accrued, backlog: 0, parts: 0, playhead, wraps_owed: 0 }
+  self = Pacer { ..accrued, backlog: 0, parts: 0, playhead, has_early_wrap: false, laps_left: 0 }
   Discarded { steps: accrued.backlog, fraction: accrued.fraction() }
 }
 

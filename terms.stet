@@ -37,20 +37,25 @@ pub spec fn Discarded.time(self, step: Ratio) -> Exact {
 
 // ## Recordings
 
-// The position after the last frame or seek, if there's a recording.
-pub spec fn Pacer.played(self) -> Int { @playhead }
-
-// How many wraps frames have yet to report, if the recording stops.
-pub spec fn Pacer.owed(self) -> Int { @wraps_owed }
-
 // How many wraps the position has made ahead of the frame that will report them.
 pub spec fn Pacer.early_wraps(self) -> Int {
-  recording = @settings.recording else return 0
-  if @played() == recording.length and (recording.repeats or @owed() > 0) { 1 } else { 0 }
+  if @has_early_wrap { 1 } else { 0 }
+}
+
+// The position as it would be if it only made the wraps that frames have reported. So it's a length
+// ahead of the real one while there's an early wrap.
+pub spec fn Pacer.played(self) -> Int {
+  if @has_early_wrap { @playhead + @settings.steps_in(laps: 1) } else { @playhead }
+}
+
+// How many wraps frames will report before the recording stops, counting an early one. While it
+// repeats there's no stop to count up to, so this is 0, even if there's an early wrap.
+pub spec fn Pacer.owed(self) -> Int {
+  if @settings.stops() { @laps_left + @early_wraps() } else { 0 }
 }
 
 // The position, counted from the start of the lap that it stops in. It's negative before that lap.
-pub spec fn Pacer.into_last_lap(self) -> Int { @played() - @settings.steps_in(laps: @owed()) }
+pub spec fn Pacer.into_last_lap(self) -> Int { @playhead - @settings.steps_in(@laps_left) }
 
 pub spec fn Settings.steps_in(self, laps: Int) -> Int {
   if @recording is some(recording) { laps * recording.length } else { 0 }

@@ -80,6 +80,9 @@ proof fn looks_ahead(subject: Pacer, line: Timeline, tally: Tally, now: Int) {
     spec step = settings.step.exact()
     spec end = whole(recording.length - line.into_last_lap()).times(step)
     spec ahead = with_steps(subject.held_at(now), tally.released, settings)
+
+    // The pacer is as many steps nearer to the end as it has released.
+    prove subject.into_last_lap() == line.into_last_lap() + tally.released
     shift_limit(
       subject.held().plus(earned),
       recording.length - subject.into_last_lap(),
@@ -390,7 +393,10 @@ proof fn level_pacers_agree(a: Pacer, a_tally: Tally, b: Pacer, b_tally: Tally, 
     time,
   )
   if line.settings.recording is some(recording) and a.backlog == b.backlog {
-    prove a.played() - b.played() == (b_tally.wraps - a_tally.wraps) * recording.length
+    // Their positions are whole laps apart, and both are in the recording.
+    spec laps = b_tally.wraps + b.early_wraps() - a_tally.wraps - a.early_wraps()
+    prove (a.position() else 0) - (b.position() else 0) == laps * recording.length
+    prove laps == 0
   }
 }
 
