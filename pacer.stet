@@ -203,45 +203,49 @@ pub fn Pacer.is_finished(self) -> Bool {
 
 // Takes a reading, and issues the steps that are due, up to the limit.
 pub fn Pacer.advance(edit self, now: Int) -> Frame fails Refusal {
+  // Refusals. The table decides, and a refused call changes nothing.
   claim succeeds == ((old self).refusal_of(:advance, now) is none)
   claim if fails refusal { refusal == (old self).refusal_of(:advance, now) }
   claim if fails { identical(self, old self) }
+
+  // No getting stuck. Advancing in stages always works, since one tick is never too many without a
+  // backlog. And no reading is too far ahead of a recording that stops, once it owes no wraps.
+  claim if now == old @last_reading or (now == old @last_reading + 1 and old @backlog == 0) {
+    succeeds
+  }
+
+  claim if @settings.stops() and (old self).owed() == 0 and now >= old @last_reading { succeeds }
+
+  // Time. It's all accounted for, and a pause neither makes new steps nor moves the picture.
   claim @speed == old @speed and @is_paused == old @is_paused
+  claim if succeeds { result.fraction == @fraction() }
   claim if succeeds {
     is_accounted_for(old self, self, now, result.steps + result.dropped)
   }
 
-  claim if succeeds {
-    has_moved(old self, self, result.steps + result.dropped, result.wraps)
-  }
-
-  // A frame reports every wrap that the position has made, if its count has room.
-  claim @early_wraps() <= (old self).early_wraps()
-  claim if succeeds and result.wraps < Int.max_value() { @early_wraps() == 0 }
-
-  claim if succeeds { result.fraction == @fraction() }
-  claim if succeeds {
-    result.steps <= @settings.max_steps and @backlog <= @settings.max_backlog
-  }
-
-  // Nothing is put off unless the frame is full, or dropped unless the backlog is full too.
-  claim if succeeds and @backlog + result.dropped > 0 { result.steps == @settings.max_steps }
-  claim if succeeds and result.dropped > 0 { @backlog == @settings.max_backlog }
-
-  // A replay loses nothing, and a pause neither makes new steps nor moves the picture.
-  claim if succeeds and @settings.max_backlog == Int.max_value() { result.dropped == 0 }
   claim if succeeds and @is_paused {
     result.steps + result.dropped + @backlog == old @backlog
       and result.fraction == (old self).fraction()
   }
 
-  // Advancing in stages always works, since one tick is never too many once the backlog is paid.
-  claim if now == old @last_reading or (now == old @last_reading + 1 and old @backlog == 0) {
-    succeeds
+  // The limit. Nothing is put off unless the frame is full, or dropped unless the backlog is full
+  // too, so a replay loses nothing.
+  claim if succeeds {
+    result.steps <= @settings.max_steps and @backlog <= @settings.max_backlog
   }
 
-  // No reading is too far ahead of a recording that stops, once it's on its last lap.
-  claim if @settings.stops() and (old self).owed() == 0 and now >= old @last_reading { succeeds }
+  claim if succeeds and @backlog + result.dropped > 0 { result.steps == @settings.max_steps }
+  claim if succeeds and result.dropped > 0 { @backlog == @settings.max_backlog }
+  claim if succeeds and @settings.max_backlog == Int.max_value() { result.dropped == 0 }
+
+  // The position. It moves on by the steps that come out, and the frame reports every wrap that it
+  // has made, if the count has room.
+  claim if succeeds {
+    has_moved(old self, self, result.steps + result.dropped, result.wraps)
+  }
+
+  claim @early_wraps() <= (old self).early_wraps()
+  claim if succeeds and result.wraps < Int.max_value() { @early_wraps() == 0 }
 
   @accrue(now)
 
