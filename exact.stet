@@ -1,5 +1,5 @@
-// Fractions with no limit on their size, in which the claims about time are written. None of this
-// is compiled.
+// Fractions with no limit on their size, in which the claims about time are written, and the plain
+// arithmetic that their proofs need. None of this is compiled.
 import ./divisors { divides }
 
 // It isn't reduced, so compare two of them with `equals`.
@@ -39,12 +39,19 @@ pub spec fn Exact.count_of(self, unit: Exact) -> Int {
 
 pub spec fn Exact.is_whole(self) -> Bool { divides(@bottom, @top) }
 
+// ## Sums, order and limits
+
 pub proof fn transitive(a: Exact, b: Exact, c: Exact) {
   require a.equals(b), b.equals(c)
   claim a.equals(c)
 }
 
-pub proof fn order_survives_scaling(a: Exact, b: Exact, factor: Exact) {
+pub proof fn ints_keep_order_when_scaled(a: Int, b: Int, factor: Int) {
+  require factor > 0
+  claim (a < b) == (a * factor < b * factor)
+}
+
+pub proof fn fractions_keep_order_when_scaled(a: Exact, b: Exact, factor: Exact) {
   require a.bottom > 0, b.bottom > 0, factor.top > 0, factor.bottom > 0
   claim a.is_at_most(b) == a.times(factor).is_at_most(b.times(factor))
 }
@@ -88,6 +95,8 @@ pub proof fn cancel(a: Exact, b: Exact, factor: Exact) {
   prove (a.top * b.bottom - b.top * a.bottom) * (factor.top * factor.bottom) == 0
 }
 
+// ## Whole parts
+
 pub proof fn one_whole_part(m: Int, a: Exact, n: Int, b: Exact) {
   require 0 <= a.top < a.bottom, 0 <= b.top < b.bottom, whole(m).plus(a).equals(whole(n).plus(b))
   claim m == n and a.equals(b)
@@ -104,6 +113,11 @@ pub proof fn counts_whole_units(n: Int, part: Exact, unit: Exact, total: Exact) 
   spec top = total.top * unit.bottom
   spec bottom = total.bottom * unit.top
   prove 0 <= top - n * bottom < bottom
+}
+
+pub proof fn laps_add_up(steps: Int, laps: Int, length: Int) {
+  require steps >= 0, laps >= 0, length > 0
+  claim (steps + laps * length) / length == steps / length + laps
 }
 
 pub proof fn whole_if_equal(a: Exact, n: Int) {
@@ -128,4 +142,67 @@ pub proof fn whole_apart(a: Exact, b: Exact, difference: Int) {
 pub proof fn whole_after_adding(factor: Int, a: Exact, b: Exact, n: Int) {
   require whole(factor).times(a).is_whole(), whole(factor).times(b).equals(whole(n))
   claim whole(factor).times(a.plus(b)).is_whole()
+}
+
+// ## A time, plus some whole steps
+
+pub proof fn add_no_steps(time: Exact, step: Exact) {
+  require time.bottom > 0, step.bottom > 0
+  claim time.plus(whole(0).times(step)).equals(time)
+}
+
+// Adding steps all at once is the same as adding them in two lots.
+pub proof fn add_steps_in_two_lots(time: Exact, first: Int, second: Int, step: Exact) {
+  require time.bottom > 0, step.bottom > 0
+  claim time.plus(whole(first + second).times(step))
+    .equals(time.plus(whole(first).times(step)).plus(whole(second).times(step)))
+}
+
+// Steps that are added to one side of an equation can be taken from the other.
+pub proof fn move_steps_across(a: Exact, m: Int, b: Exact, n: Int, step: Exact) {
+  require a.bottom > 0, b.bottom > 0, step.bottom > 0
+  require a.plus(whole(m).times(step)).equals(b.plus(whole(n).times(step)))
+  claim a.equals(b.plus(whole(n - m).times(step)))
+}
+
+// Adding steps after limiting a time is the same as adding them to the time and to its limit.
+pub proof fn shift_limit(time: Exact, limit: Int, shift: Int, step: Exact) {
+  spec added_time = whole(shift).times(step)
+
+  require time.bottom > 0, step.bottom > 0
+
+  claim time.at_most(whole(limit).times(step))
+    .plus(added_time)
+    .equals(time.plus(added_time).at_most(whole(limit + shift).times(step)))
+
+  ints_keep_order_when_scaled(time.top * step.bottom, limit * step.top * time.bottom, step.bottom)
+}
+
+// A time that's within a limit is still within it once the same steps are added to both.
+pub proof fn within_limit(time: Exact, limit: Int, shift: Int, step: Exact, total: Exact) {
+  spec shifted = time.plus(whole(shift).times(step))
+  spec end = whole(limit + shift).times(step)
+
+  require time.is_at_most(whole(limit).times(step)), shifted.equals(total)
+
+  claim shifted.equals(total.at_most(end))
+
+  shift_limit(time, limit, shift, step)
+}
+
+// Writes a total, which is a time plus some added steps, as a number of steps.
+pub proof fn in_steps(
+  time: Exact,
+  steps: Int,
+  fraction: Exact,
+  added: Int,
+  step: Exact,
+  total: Exact,
+) {
+  spec added_time = whole(added).times(step)
+
+  require time.equals(whole(steps).plus(fraction).times(step)), fraction.bottom > 0, step.bottom > 0
+  require time.plus(added_time).equals(total)
+
+  claim whole(added + steps).plus(fraction).times(step).equals(total)
 }

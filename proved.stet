@@ -325,7 +325,7 @@ pub proof fn one_denominator_is_one_scale(n: Count, scale: Positive, step: Ratio
       <= Int.max_value())
 
   spec speed = Ratio(n, scale)
-  pacer.scaling_keeps_order(Int.max_value(), step.denominator * n, speed.denominator)
+  exact.ints_keep_order_when_scaled(Int.max_value(), step.denominator * n, speed.denominator)
 }
 
 // If any pacer at all can hold this time at some speed, then this one can change to that speed. It

@@ -56,3 +56,18 @@ pub proof fn made_whole_by(ratio: Ratio, n: Int) {
     divisors.euclid(ratio.numerator, ratio.denominator, n)
   }
 }
+
+// There's only one way to split a time into whole steps and a fraction that's less than 1.
+pub proof fn same_time_same_steps(m: Int, a: Ratio, n: Int, b: Ratio, step: Ratio, time: Exact) {
+  spec a_steps = whole(m).plus(a.exact())
+  spec b_steps = whole(n).plus(b.exact())
+
+  require a.numerator < a.denominator, b.numerator < b.denominator, step.numerator > 0
+  require a_steps.times(step.exact()).equals(time), b_steps.times(step.exact()).equals(time)
+
+  claim m == n and a == b
+
+  exact.cancel(a_steps, b_steps, step.exact())
+  exact.one_whole_part(m, a.exact(), n, b.exact())
+  equal_values_are_equal_ratios(a, b)
+}

@@ -147,10 +147,10 @@ pub spec fn fits(n: Int, step: Ratio, speed: Ratio) -> Bool {
 // Whether a call took the reading `now`, and all the time that counts by then is either still held
 // or among the `released` steps, which were issued or dropped.
 pub spec fn is_accounted_for(before: Pacer, after: Pacer, now: Int, released: Int) -> Bool {
-  paid = whole(released).times(before.settings.step.exact())
+  released_time = whole(released).times(before.settings.step.exact())
   after.last_reading == now
     and after.settings == before.settings
-    and after.held().plus(paid).equals(before.held_at(now))
+    and after.held().plus(released_time).equals(before.held_at(now))
 }
 
 // Whether the position has gone on by `steps`, less the length for each wrap.

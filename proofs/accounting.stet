@@ -37,7 +37,7 @@ proof fn accruing_adds_up(before: Pacer, after: Pacer, now: Int) {
     prove after.held().equals(total)
   }
 
-  paying_nothing(after.held(), step)
+  exact.add_no_steps(after.held(), step)
 }
 
 proof fn holds_whole_steps(subject: Pacer, steps: Int) {
@@ -63,7 +63,7 @@ proof fn discarding_adds_up(before: Pacer, accrued: Pacer, now: Int) {
 
   claim discarded.equals(before.held_at(now))
 
-  paying_nothing(accrued.held(), step)
+  exact.add_no_steps(accrued.held(), step)
   exact.transitive(accrued.held(), accrued.held().plus(whole(0).times(step)), before.held_at(now))
 }
 
@@ -75,11 +75,6 @@ proof fn rescaling_adds_up(before: Pacer, accrued: Pacer, after: Pacer, now: Int
 
   spec nothing = whole(0).times(before.settings.step.exact())
   exact.add_to_both(after.held(), accrued.held(), nothing)
-}
-
-proof fn paying_nothing(time: Exact, step: Exact) {
-  require time.bottom > 0, step.bottom > 0
-  claim time.plus(whole(0).times(step)).equals(time)
 }
 
 internal proof fn readable_in_parts(start: Pacer, now: Int) {
@@ -94,8 +89,8 @@ internal proof fn readable_in_parts(start: Pacer, now: Int) {
     spec left = recording.length - start.into_last_lap()
     spec step = start.settings.step
     compares_in_parts(start, now, left)
-    scaling_keeps_order(left, 1 << 63, step.numerator * start.scale)
-    scaling_keeps_order(left, 1 << 63, step.numerator * step.denominator)
+    exact.ints_keep_order_when_scaled(left, 1 << 63, step.numerator * start.scale)
+    exact.ints_keep_order_when_scaled(left, 1 << 63, step.numerator * step.denominator)
   }
 }
 
@@ -120,14 +115,9 @@ proof fn compares_in_parts(start: Pacer, now: Int, steps: Int) {
   claim total.is_less_than(whole(steps).times(step.exact()))
     == (start.parts_by(now) < steps * step.numerator * start.scale)
 
-  scaling_keeps_order(
+  exact.ints_keep_order_when_scaled(
     start.parts_by(now),
     steps * step.numerator * start.scale,
     start.speed.denominator * step.denominator,
   )
-}
-
-internal proof fn scaling_keeps_order(a: Int, b: Int, factor: Int) {
-  require factor > 0
-  claim (a < b) == (a * factor < b * factor)
 }

@@ -83,7 +83,7 @@ proof fn looks_ahead(subject: Pacer, line: Timeline, tally: Tally, now: Int) {
 
     // The pacer is as many steps nearer to the end as it has released.
     prove subject.into_last_lap() == line.into_last_lap() + tally.released
-    shift_limit(
+    exact.shift_limit(
       subject.held().plus(earned),
       recording.length - subject.into_last_lap(),
       tally.released,
@@ -112,25 +112,8 @@ proof fn time_adds_up(line: Timeline, last: Int, now: Int) {
   claim line.time_at(last).plus(whole(ticks).times(line.speed)).equals(line.time_at(now))
 }
 
-proof fn shift_limit(time: Exact, limit: Int, shift: Int, unit: Exact) {
-  spec paid = whole(shift).times(unit)
-
-  require time.bottom > 0, unit.bottom > 0
-
-  claim time.at_most(whole(limit).times(unit))
-    .plus(paid)
-    .equals(time.plus(paid).at_most(whole(limit + shift).times(unit)))
-
-  pacer.scaling_keeps_order(time.top * unit.bottom, limit * unit.top * time.bottom, unit.bottom)
-}
-
-proof fn split_payment(time: Exact, first: Int, second: Int, unit: Exact) {
-  require time.bottom > 0, unit.bottom > 0
-  claim time.plus(whole(first + second).times(unit))
-    .equals(time.plus(whole(first).times(unit)).plus(whole(second).times(unit)))
-}
-
-proof fn carry_forward(
+// A pacer that takes a reading, and accounts for its time, agrees with the timeline there.
+proof fn agrees_after_a_reading(
   before: Pacer,
   after: Pacer,
   line: Timeline,
@@ -143,16 +126,25 @@ proof fn carry_forward(
   claim accounted(after, tally.released + released).equals(line.counted_by(now))
 
   spec step = before.settings.step.exact()
-  spec paid = whole(tally.released).times(step)
+  spec released_time = whole(tally.released).times(step)
   spec left = accounted(after, tally.released + released)
   looks_ahead(before, line, tally, now)
-  split_payment(after.held(), released, tally.released, step)
-  exact.add_to_both(accounted(after, released), before.held_at(now), paid)
-  exact.transitive(left, accounted(after, released).plus(paid), before.held_at(now).plus(paid))
+  exact.add_steps_in_two_lots(after.held(), released, tally.released, step)
+  exact.add_to_both(accounted(after, released), before.held_at(now), released_time)
+  exact.transitive(
+    left,
+    accounted(after, released).plus(released_time),
+    before.held_at(now).plus(released_time),
+  )
 }
 
 // A timeline that begins again from what another had at `last` counts the same time there.
-proof fn carry_over(time: Exact, line: Timeline, last: Int, next: Timeline) {
+proof fn timeline_restarts_with_the_same_time(
+  time: Exact,
+  line: Timeline,
+  last: Int,
+  next: Timeline,
+) {
   require time.equals(line.counted_by(last)),
     line.time.bottom > 0,
     line.speed.bottom > 0,
@@ -181,15 +173,22 @@ proof fn follows_a_switch(
   claim follows(after, next, tally)
 
   spec step = line.settings.step.exact()
-  spec paid = whole(tally.released).times(step)
+  spec released_time = whole(tally.released).times(step)
   spec total = accounted(after, tally.released)
   looks_ahead(before, line, tally, now)
-  exact.add_to_both(after.held(), before.held_at(now), paid)
-  exact.transitive(total, before.held_at(now).plus(paid), next.time)
+  exact.add_to_both(after.held(), before.held_at(now), released_time)
+  exact.transitive(total, before.held_at(now).plus(released_time), next.time)
   prove next.time.equals(next.time_at(now))
   if after.settings.recording is some(recording) and not repeats {
     // Both count the same whole steps by now, so they agree on which lap is the last.
-    in_steps(after.held(), after.backlog, after.fraction().exact(), tally.released, step, next.time)
+    exact.in_steps(
+      after.held(),
+      after.backlog,
+      after.fraction().exact(),
+      tally.released,
+      step,
+      next.time,
+    )
     exact.counts_whole_units(
       tally.released + after.backlog,
       after.fraction().exact(),
@@ -197,7 +196,7 @@ proof fn follows_a_switch(
       next.time,
     )
     if before.is_repeating() {
-      laps_add_up(after.played() + after.backlog, tally.wraps, recording.length)
+      exact.laps_add_up(after.played() + after.backlog, tally.wraps, recording.length)
     }
 
     prove tally.wraps + after.owed() == next.laps
@@ -206,24 +205,8 @@ proof fn follows_a_switch(
     spec left = recording.length - after.into_last_lap()
     prove after.position() is not none
     prove left + tally.released == recording.length - next.into_last_lap()
-    within_limit(after.held(), left, tally.released, step, next.time_at(now))
+    exact.within_limit(after.held(), left, tally.released, step, next.time_at(now))
   }
-}
-
-proof fn laps_add_up(steps: Int, laps: Int, length: Int) {
-  require steps >= 0, laps >= 0, length > 0
-  claim (steps + laps * length) / length == steps / length + laps
-}
-
-proof fn within_limit(time: Exact, limit: Int, shift: Int, unit: Exact, total: Exact) {
-  spec shifted = time.plus(whole(shift).times(unit))
-  spec end = whole(limit + shift).times(unit)
-
-  require time.is_at_most(whole(limit).times(unit)), shifted.equals(total)
-
-  claim shifted.equals(total.at_most(end))
-
-  shift_limit(time, limit, shift, unit)
 }
 
 proof fn keeps_following(
@@ -243,14 +226,19 @@ proof fn keeps_following(
   if event.call is :seek(_) {
     starts_to_follow(after, next)
   } else if event.call is :reset_clock {
-    carry_over(accounted(after, tally.released), line, before.last_reading, next)
+    timeline_restarts_with_the_same_time(
+      accounted(after, tally.released),
+      line,
+      before.last_reading,
+      next,
+    )
   } else if event.call is :set_repeating(repeats) {
     follows_a_switch(before, after, line, tally, event.now, repeats)
   } else if event.call is :advance {
-    carry_forward(before, after, line, tally, event.now, outcome.released)
+    agrees_after_a_reading(before, after, line, tally, event.now, outcome.released)
   } else {
-    carry_forward(before, after, line, tally, event.now, 0)
-    carry_over(accounted(after, tally.released), line, event.now, next)
+    agrees_after_a_reading(before, after, line, tally, event.now, 0)
+    timeline_restarts_with_the_same_time(accounted(after, tally.released), line, event.now, next)
   }
 }
 
@@ -270,9 +258,9 @@ proof fn discards_the_rest(
 
   claim with_steps(time, tally.released, settings).equals(line.counted_by(now))
 
-  spec paid = whole(tally.released).times(settings.step.exact())
+  spec released_time = whole(tally.released).times(settings.step.exact())
   looks_ahead(subject, line, tally, now)
-  exact.add_to_both(time, subject.held_at(now), paid)
+  exact.add_to_both(time, subject.held_at(now), released_time)
 }
 
 // At any reading, the times that they'd hold differ by whole steps, which suit every scale.
@@ -296,7 +284,13 @@ proof fn agree_on_speeds(
     spec step = line.settings.step
     looks_ahead(a, line, a_tally, now)
     looks_ahead(b, line, b_tally, now)
-    move_payment(a.held_at(now), a_tally.released, b.held_at(now), b_tally.released, step.exact())
+    exact.move_steps_across(
+      a.held_at(now),
+      a_tally.released,
+      b.held_at(now),
+      b_tally.released,
+      step.exact(),
+    )
     pacer.same_speeds(
       step,
       a.held_at(now),
@@ -305,12 +299,6 @@ proof fn agree_on_speeds(
       speed,
     )
   }
-}
-
-proof fn move_payment(a: Exact, m: Int, b: Exact, n: Int, unit: Exact) {
-  require a.bottom > 0, b.bottom > 0, unit.bottom > 0
-  require a.plus(whole(m).times(unit)).equals(b.plus(whole(n).times(unit)))
-  claim a.equals(b.plus(whole(n - m).times(unit)))
 }
 
 proof fn same_speeds_when_empty(a: Pacer, b: Pacer, speed: Ratio) {
@@ -348,7 +336,7 @@ proof fn discard_alike(
 
   discards_the_rest(a, line, a_tally, now, from_a)
   discards_the_rest(b, line, b_tally, now, from_b)
-  in_steps(
+  exact.in_steps(
     from_a.time(step),
     from_a.steps,
     from_a.fraction.exact(),
@@ -356,7 +344,7 @@ proof fn discard_alike(
     step.exact(),
     line.counted_by(now),
   )
-  in_steps(
+  exact.in_steps(
     from_b.time(step),
     from_b.steps,
     from_b.fraction.exact(),
@@ -364,7 +352,7 @@ proof fn discard_alike(
     step.exact(),
     line.counted_by(now),
   )
-  same_time_same_steps(
+  ratio.same_time_same_steps(
     a_tally.released + from_a.steps,
     from_a.fraction,
     b_tally.released + from_b.steps,
@@ -382,9 +370,9 @@ proof fn level_pacers_agree(a: Pacer, a_tally: Tally, b: Pacer, b_tally: Tally, 
 
   spec step = line.settings.step
   spec time = line.counted_by(a.last_reading)
-  in_steps(a.held(), a.backlog, a.fraction().exact(), a_tally.released, step.exact(), time)
-  in_steps(b.held(), b.backlog, b.fraction().exact(), b_tally.released, step.exact(), time)
-  same_time_same_steps(
+  exact.in_steps(a.held(), a.backlog, a.fraction().exact(), a_tally.released, step.exact(), time)
+  exact.in_steps(b.held(), b.backlog, b.fraction().exact(), b_tally.released, step.exact(), time)
+  ratio.same_time_same_steps(
     a_tally.released + a.backlog,
     a.fraction(),
     b_tally.released + b.backlog,
@@ -433,37 +421,5 @@ proof fn shows_what_it_holds(fraction: Exact, subject: Pacer) {
   claim fraction.is_at_most(subject.fraction().exact())
 
   spec shown = subject.fraction().exact()
-  exact.order_survives_scaling(fraction, shown, step)
-}
-
-// Writes a total, which is a time plus some released steps, as a number of steps.
-proof fn in_steps(
-  time: Exact,
-  steps: Int,
-  fraction: Exact,
-  released: Int,
-  step: Exact,
-  total: Exact,
-) {
-  spec paid = whole(released).times(step)
-
-  require time.equals(whole(steps).plus(fraction).times(step)), fraction.bottom > 0, step.bottom > 0
-  require time.plus(paid).equals(total)
-
-  claim whole(released + steps).plus(fraction).times(step).equals(total)
-}
-
-// There's only one way to split a time into whole steps and a fraction that's less than 1.
-proof fn same_time_same_steps(m: Int, a: Ratio, n: Int, b: Ratio, step: Ratio, time: Exact) {
-  spec a_steps = whole(m).plus(a.exact())
-  spec b_steps = whole(n).plus(b.exact())
-
-  require a.numerator < a.denominator, b.numerator < b.denominator, step.numerator > 0
-  require a_steps.times(step.exact()).equals(time), b_steps.times(step.exact()).equals(time)
-
-  claim m == n and a == b
-
-  exact.cancel(a_steps, b_steps, step.exact())
-  exact.one_whole_part(m, a.exact(), n, b.exact())
-  ratio.equal_values_are_equal_ratios(a, b)
+  exact.fractions_keep_order_when_scaled(fraction, shown, step)
 }
