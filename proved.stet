@@ -11,97 +11,10 @@ import ./pacer {
 }
 import ./ratio
 
-part proofs/scales, proofs/sessions
+// laws/ has what the laws are written with, and proofs/ has the reasons why they hold.
+part laws/calls, laws/timeline, proofs/scales, proofs/sessions
 
-pub data Event { now: Int, call: Call }
-
-// A record of a session since its last seek, or its start, which is kept without asking the pacer.
-spec data Timeline {
-  settings: Settings,
-  // The position that it began at.
-  start: Int,
-  // How many times it wraps before it stops, if it's going to.
-  laps: Int,
-  // The unpaused time up to `reading`, scaled by the speed then in force. Since the last switch of
-  // repeating, it ignores the end.
-  time: Exact,
-  reading: Int,
-  is_paused: Bool,
-  speed: Exact,
-}
-
-spec fn first_timeline(now: Int, settings: Settings) -> Timeline {
-  Timeline {
-    settings,
-    start: 0,
-    laps: 0,
-    time: whole(0),
-    reading: now,
-    is_paused: false,
-    speed: whole(1),
-  }
-}
-
-spec fn Timeline.time_at(self, now: Int) -> Exact {
-  @time.plus(whole(if @is_paused { 0 } else { now - @reading }).times(@speed))
-}
-
-// The time up to `now`, less any past a stopping recording's end.
-spec fn Timeline.counted_by(self, now: Int) -> Exact {
-  @settings.cut_at_end(@time_at(now), @into_last_lap())
-}
-
-spec fn Timeline.into_last_lap(self) -> Int { @start - @settings.steps_in(@laps) }
-
-// Time that had passed the end by `now` never counts. If the recording was repeating, then the lap
-// that `now` falls in may be its last.
-spec fn Timeline.switched(self, now: Int, repeats: Bool) -> Timeline {
-  time = @counted_by(now)
-  laps = if @settings.recording is some(recording) and recording.repeats {
-    (@start + time.count_of(@settings.step.exact())) / recording.length
-  } else {
-    @laps
-  }
-
-  Timeline { ..self, settings: @settings.switched(repeats), laps, time, reading: now }
-}
-
-// Records a call that was accepted. `last` is the reading before it, which only a reset looks at.
-spec fn Timeline.after(self, event: Event, last: Int) -> Timeline {
-  later = Timeline { ..self, time: @time_at(event.now), reading: event.now }
-  match event.call {
-    :advance => self
-    :pause => Timeline { ..later, is_paused: true }
-    :resume => Timeline { ..later, is_paused: false }
-    :set_speed(speed) => Timeline { ..later, speed: speed.exact() }
-    :set_repeating(repeats) => @switched(event.now, repeats)
-    :seek(target) => Timeline {
-      ..later,
-      start: @settings.landing_for(target),
-      laps: 0,
-      time: whole(0),
-    }
-    :reset_clock => Timeline { ..later, time: @time_at(last) }
-  }
-}
-
-// The steps that frames have issued or dropped since the last seek, and the wraps that they report.
-spec data Tally { released: Int = 0, wraps: Int = 0 }
-
-spec fn Tally.after(self, event: Event, outcome: Outcome) -> Tally {
-  if event.call is :seek(_) { return Tally {} }
-  Tally { released: @released + outcome.released, wraps: @wraps + outcome.wraps }
-}
-
-// A time, plus that of some whole steps.
-spec fn with_steps(time: Exact, steps: Int, settings: Settings) -> Exact {
-  time.plus(whole(steps).times(settings.step.exact()))
-}
-
-// The time that a pacer holds, plus that of the steps that it has issued or dropped.
-spec fn accounted(subject: Pacer, released: Int) -> Exact {
-  with_steps(subject.held(), released, subject.settings)
-}
+// ## Time
 
 // Makes any calls at all, and carries on past those that are refused. The time that counts is then
 // the time that's held, plus what was issued, dropped or discarded. The position is the last seek's
@@ -154,6 +67,8 @@ pub fn all_time_is_accounted_for(
 
   proof_only(time_adds_up and position_adds_up)
 }
+
+// ## Reading often or seldom
 
 pub type Entry = extra_reading(Int) | shared(Event)
 
@@ -234,6 +149,8 @@ pub fn extra_readings_change_nothing(
   proof_only(same_steps and same_fraction and (same_position or often.backlog != seldom.backlog))
 }
 
+// ## Recordings
+
 // Makes any calls at all, and draws at the position plus the fraction after each frame. That's
 // never behind where the last frame or seek left it, unless the frame reports a wrap.
 pub fn frames_never_go_back(start: Int, settings: Settings, events: [Event]) -> ProofOnly<Bool> {
@@ -279,6 +196,41 @@ pub fn frames_never_go_back(start: Int, settings: Settings, events: [Event]) -> 
 
   proof_only(not went_back)
 }
+
+// Choosing what's already chosen has the same answer and the same effect as pausing a paused pacer,
+// or resuming one that's running.
+pub fn choosing_again_is_harmless(subject: Pacer, now: Int) -> ProofOnly<Bool> {
+  proved require subject.settings.recording is not none
+  claim result
+
+  var switched = copy subject, other = copy subject
+  first = attempt(edit switched, Event { now, call: :set_repeating(subject.is_repeating()) })
+  second =
+    attempt(edit other, Event { now, call: if subject.is_paused { :pause } else { :resume } })
+  proof_only(first.refusal == second.refusal and identical(switched, other))
+}
+
+// Without a switch, a pacer keeps its settings, owes no wraps and makes none ahead of a frame. So
+// the allowances that the other claims make for those never apply to it.
+pub fn only_a_switch_puts_wraps_off(
+  start: Int,
+  settings: Settings,
+  events: [Event],
+) -> ProofOnly<Bool> {
+  proved require every event in events { event.call is not :set_repeating(_) }
+  claim result
+
+  var subject = Pacer(start, settings)
+  for event in events {
+    invariant subject.settings == settings and subject.owed() == 0 and subject.early_wraps() == 0
+
+    _ = attempt(edit subject, event)
+  }
+
+  proof_only(subject.settings == settings and subject.owed() == 0 and subject.early_wraps() == 0)
+}
+
+// ## Speeds
 
 // If all of a session's speeds can be written over one denominator, then whether a speed fits on
 // that scale is all that can stand in its way, however many came before it.
@@ -328,8 +280,9 @@ pub proof fn one_denominator_is_one_scale(n: Count, scale: Positive, step: Ratio
   exact.ints_keep_order_when_scaled(Int.max_value(), step.denominator * n, speed.denominator)
 }
 
-// If any pacer at all can hold this time at some speed, then this one can change to that speed. It
-// doesn't use the rule for speeds, so it shows that the rule asks for no more than it needs to.
+// If any pacer with the same settings can hold this time at some speed, then this one can change to
+// that speed, whatever its history. Every pacer keeps room to return to normal speed, so a speed
+// that would only fit without that room is still refused.
 pub fn no_speed_is_refused_needlessly(edit subject: Pacer, now: Int, other: Pacer) {
   proved require subject.can_read(now), other.settings == subject.settings
   proved require subject.held_at(now).equals(other.held())
@@ -365,6 +318,8 @@ pub fn a_seek_clears_the_way_for_speeds(
   event = Event { now, call: :set_speed(speed) }
   attempt(edit subject, event).refusal == attempt(edit fresh, event).refusal
 }
+
+// ## Throwing a backlog away
 
 // Any pacer can throw away all that's waiting without moving, by a seek to its position, or to 0 if
 // it has none. That works at its last reading, and at any other that a frame could take.
@@ -407,73 +362,4 @@ pub fn buttons_wait_for_nothing_after_a_seek(edit subject: Pacer, now: Int, butt
 
     _ = attempt(edit subject, Event { now, call })
   }
-}
-
-// Choosing what's already chosen has the same answer and the same effect as pausing a paused pacer,
-// or resuming one that's running.
-pub fn choosing_again_is_harmless(subject: Pacer, now: Int) -> ProofOnly<Bool> {
-  proved require subject.settings.recording is not none
-  claim result
-
-  var switched = copy subject, other = copy subject
-  first = attempt(edit switched, Event { now, call: :set_repeating(subject.is_repeating()) })
-  second =
-    attempt(edit other, Event { now, call: if subject.is_paused { :pause } else { :resume } })
-  proof_only(first.refusal == second.refusal and identical(switched, other))
-}
-
-// Without a switch, a pacer keeps its settings, owes no wraps and makes none ahead of a frame. So
-// the allowances that the other claims make for those never apply to it.
-pub fn only_a_switch_puts_wraps_off(
-  start: Int,
-  settings: Settings,
-  events: [Event],
-) -> ProofOnly<Bool> {
-  proved require every event in events { event.call is not :set_repeating(_) }
-  claim result
-
-  var subject = Pacer(start, settings)
-  for event in events {
-    invariant subject.settings == settings and subject.owed() == 0 and subject.early_wraps() == 0
-
-    _ = attempt(edit subject, event)
-  }
-
-  proof_only(subject.settings == settings and subject.owed() == 0 and subject.early_wraps() == 0)
-}
-
-// `released` is how many steps were issued or dropped.
-data Outcome {
-  released: Int = 0,
-  wraps: Int = 0,
-  discarded: Discarded? = none,
-  refusal: Refusal? = none,
-}
-
-fn attempt(edit subject: Pacer, event: Event) -> Outcome {
-  make_call(edit subject, event) catch refusal { Outcome { refusal } }
-}
-
-fn make_call(edit subject: Pacer, event: Event) -> Outcome {
-  claim succeeds == ((old subject).refusal_of(event.call, event.now) is none)
-  claim if fails refusal { refusal == (old subject).refusal_of(event.call, event.now) }
-  claim if fails { identical(subject, old subject) }
-  claim if succeeds {
-    result.refusal is none and has_taken(old subject, subject, event, result)
-  }
-
-  match event.call {
-    :advance => {
-      frame = subject.advance(event.now)
-      return Outcome { released: frame.steps + frame.dropped, wraps: frame.wraps }
-    }
-    :pause => subject.pause(event.now)
-    :resume => subject.resume(event.now)
-    :set_speed(speed) => subject.set_speed(event.now, speed)
-    :set_repeating(repeats) => subject.set_repeating(event.now, repeats)
-    :seek(target) => return Outcome { discarded: subject.seek(event.now, target) }
-    :reset_clock => subject.reset_clock(event.now)
-  }
-
-  Outcome {}
 }

@@ -1,54 +1,6 @@
 // How the claims about single calls add up over a session.
 part of proved
 
-// What the claims about a call say of one that was accepted.
-spec fn has_taken(before: Pacer, after: Pacer, event: Event, outcome: Outcome) -> Bool {
-  is_paused = event.call is :pause or (before.is_paused and event.call is not :resume)
-  speed = if event.call is :set_speed(chosen) { chosen } else { before.speed }
-  has_moved_on = match event.call {
-    :seek(target) => outcome.discarded is some(discarded)
-      and discarded.time(before.settings.step).equals(before.held_at(event.now))
-      and discarded.fraction.numerator < discarded.fraction.denominator
-      and after.held().equals(whole(0))
-      and after.played() == before.settings.landing_for(target)
-      and after.owed() == 0
-    :set_repeating(repeats) => has_switched(before, after, event.now, repeats)
-    :reset_clock => after.held() == before.held() and has_moved(before, after, 0, 0)
-    else => is_accounted_for(before, after, event.now, outcome.released)
-      and has_moved(before, after, outcome.released, outcome.wraps)
-  }
-
-  has_moved_on
-    and outcome.released >= 0
-    and outcome.wraps >= 0
-    and (event.call is :set_repeating(_) or after.settings == before.settings)
-    and (event.call is :set_repeating(_) or after.early_wraps() <= before.early_wraps())
-    and after.last_reading == event.now
-    and after.is_paused == is_paused
-    and after.speed == speed
-    and (event.call is :reset_clock or event.now >= before.last_reading)
-    and (event.call is :advance or (outcome.released == 0 and outcome.wraps == 0))
-    and (event.call is :seek(_) or outcome.discarded is none)
-}
-
-// Whether a pacer and the tally of its frames agree with a timeline.
-spec fn follows(subject: Pacer, line: Timeline, tally: Tally) -> Bool {
-  subject.settings == line.settings
-    and subject.is_paused == line.is_paused
-    and subject.speed.exact() == line.speed
-    and line.time.bottom > 0
-    and tally.released >= 0
-    and tally.wraps >= 0
-    and is_placed(subject, line, tally)
-    and accounted(subject, tally.released).equals(line.counted_by(subject.last_reading))
-}
-
-spec fn is_placed(subject: Pacer, line: Timeline, tally: Tally) -> Bool {
-  recording = subject.settings.recording else return tally.wraps == 0
-  subject.played() == line.start + tally.released - tally.wraps * recording.length
-    and (recording.repeats or tally.wraps + subject.owed() == line.laps)
-}
-
 proof fn starts_to_follow(subject: Pacer, line: Timeline) {
   require subject.settings == line.settings, subject.is_paused == line.is_paused
   require subject.speed.exact() == line.speed, subject.last_reading == line.reading
