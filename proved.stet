@@ -12,7 +12,7 @@ import ./pacer {
 import ./ratio
 
 // laws/ has what the laws are written with, and proofs/ has the reasons why they hold.
-part laws/calls, laws/timeline, proofs/scales, proofs/sessions
+part laws/calls, laws/pairs, laws/timeline, proofs/pairs, proofs/scales, proofs/sessions
 
 // ## Time
 
@@ -70,14 +70,9 @@ pub fn all_time_is_accounted_for(
 
 // ## Reading often or seldom
 
-pub type Entry = extra_reading(Int) | shared(Event)
-
 // Two pacers get the same calls, but one is also read in between, and both carry on past those that
-// are refused. Each seek discards the same fraction from both. If they end on the same reading,
-// they have the same fraction, and the same total of steps issued, dropped, discarded and waiting.
-// If as many are waiting in each, they have the same position too. Until the limit bites, an
-// `advance` leaves none dropped or waiting. The two early returns are the only ways for them to
-// part.
+// are refused. Unless they part in one of the two ways that are numbered below, each seek discards
+// the same fraction from both, and they agree whenever they end on the same reading.
 pub fn extra_readings_change_nothing(
   start: Int,
   settings: Settings,
@@ -86,67 +81,45 @@ pub fn extra_readings_change_nothing(
   claim result
 
   var often = Pacer(start, settings), seldom = Pacer(start, settings)
-  spec var often_total = 0, seldom_total = 0
-  spec var line = first_timeline(start, settings), often_tally = Tally {}, seldom_tally = Tally {}
-  proof starts_to_follow(often, line)
+  spec var log = PairLog { line: first_timeline(start, settings) }
+  proof starts_to_follow(often, log.line)
   for entry in entries {
-    // They agree because both follow the same timeline.
-    invariant follows(often, line, often_tally) and follows(seldom, line, seldom_tally)
-    invariant often_total - often_tally.released == seldom_total - seldom_tally.released
+    invariant both_follow(often, seldom, log)
 
-    event = match entry {
-      :extra_reading(now) => Event { now, call: :advance }
-      :shared(event) => event
-    }
-
-    // A reset forgets the time since the last reading, so an extra one just before it does matter.
-    // During a pause, that time wouldn't have counted anyway.
+    // 1. A reset forgets the time since the last reading, so an extra one just before it does
+    // matter. During a pause, that time wouldn't have counted anyway.
+    event = entry.event()
     is_apart = often.last_reading != seldom.last_reading
     if event.call is :reset_clock and is_apart and not often.is_paused { return proof_only(true) }
 
-    spec often_before = often
-    spec seldom_before = seldom
+    spec before = (often, seldom)
     first = attempt(edit often, event)
     second = if entry is :shared(_) { attempt(edit seldom, event) } else { Outcome {} }
 
-    // Only one of them has paused, resumed, changed speed, switched or made a seek. That's because
-    // the other couldn't take the reading, and never because of the speed or the target.
+    // 2. Only one of them has paused, resumed, changed speed, switched or made a seek. That's
+    // because the other couldn't take the reading, and never because of the speed or the target.
     if event.call is not :advance and (first.refusal is none) != (second.refusal is none) {
-      proof agree_on_speeds(often_before, often_tally, seldom_before, seldom_tally, line, event)
+      proof agree_on_speeds(before.0, before.1, log, event)
       refusal = first.refusal else second.refusal
       return proof_only(refusal == :clock_ran_backwards or refusal == :too_many_steps)
     }
 
-    if first.discarded is some(one) and second.discarded is some(other) {
-      proof discard_alike(
-        often_before, often_tally, one, seldom_before, seldom_tally, other, line, event.now,
-      )
-      if one.fraction != other.fraction { return proof_only(false) }
-      spec often_total += one.steps
-      spec seldom_total += other.steps
-    }
-
-    spec often_total += first.released
-    spec seldom_total += second.released
-    if entry is :shared(_) and second.refusal is none {
-      proof keeps_following(seldom_before, seldom, line, seldom_tally, event, second)
-      spec seldom_tally = seldom_tally.after(event, second)
-    }
-
-    if first.refusal is none {
-      proof keeps_following(often_before, often, line, often_tally, event, first)
-      spec often_tally = often_tally.after(event, first)
-      spec line = line.after(event, often_before.last_reading)
-    }
+    proof both_keep_following(before, (often, seldom), log, entry, first, second)
+    if first.discarded?.fraction != second.discarded?.fraction { return proof_only(false) }
+    spec log = log.after(entry, first, second, last: before.0.last_reading)
   }
 
-  if often.last_reading != seldom.last_reading { return proof_only(true) }
+  proof if often.last_reading == seldom.last_reading { level_pacers_agree(often, seldom, log) }
+  proof_only(often.last_reading != seldom.last_reading or agree(often, seldom, log))
+}
 
-  proof level_pacers_agree(often, often_tally, seldom, seldom_tally, line)
-  spec same_steps = often_total + often.backlog == seldom_total + seldom.backlog
-  spec same_fraction = often.fraction().exact().equals(seldom.fraction().exact())
-  spec same_position = often.position() == seldom.position()
-  proof_only(same_steps and same_fraction and (same_position or often.backlog != seldom.backlog))
+// They have the same fraction, and the same total of steps issued, dropped, discarded and waiting.
+// If as many are waiting in each, they have the same position too. Until the limit bites, an
+// `advance` leaves none dropped or waiting.
+spec fn agree(often: Pacer, seldom: Pacer, log: PairLog) -> Bool {
+  often.fraction().exact().equals(seldom.fraction().exact())
+    and log.often_total + often.backlog == log.seldom_total + seldom.backlog
+    and (often.position() == seldom.position() or often.backlog != seldom.backlog)
 }
 
 // ## Recordings

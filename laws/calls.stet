@@ -68,3 +68,9 @@ spec fn has_taken(before: Pacer, after: Pacer, event: Event, outcome: Outcome) -
     and (event.call is :advance or (outcome.released == 0 and outcome.wraps == 0))
     and (event.call is :seek(_) or outcome.discarded is none)
 }
+
+// What `attempt` leaves, whether or not the call was accepted.
+spec fn has_tried(before: Pacer, after: Pacer, event: Event, outcome: Outcome) -> Bool {
+  if outcome.refusal is none { return has_taken(before, after, event, outcome) }
+  identical(after, before) and outcome == Outcome { refusal: outcome.refusal }
+}

@@ -215,44 +215,6 @@ proof fn discards_the_rest(
   exact.add_to_both(time, subject.held_at(now), released_time)
 }
 
-// At any reading, the times that they'd hold differ by whole steps, which suit every scale.
-proof fn agree_on_speeds(
-  a: Pacer,
-  a_tally: Tally,
-  b: Pacer,
-  b_tally: Tally,
-  line: Timeline,
-  event: Event,
-) {
-  spec now = event.now
-
-  require follows(a, line, a_tally), follows(b, line, b_tally)
-
-  claim if event.call is :set_speed(speed) and now >= max(a.last_reading, b.last_reading) {
-    a.can_represent(now, speed) == b.can_represent(now, speed)
-  }
-
-  if event.call is :set_speed(speed) and now >= max(a.last_reading, b.last_reading) {
-    spec step = line.settings.step
-    looks_ahead(a, line, a_tally, now)
-    looks_ahead(b, line, b_tally, now)
-    exact.move_steps_across(
-      a.held_at(now),
-      a_tally.released,
-      b.held_at(now),
-      b_tally.released,
-      step.exact(),
-    )
-    pacer.same_speeds(
-      step,
-      a.held_at(now),
-      b.held_at(now),
-      b_tally.released - a_tally.released,
-      speed,
-    )
-  }
-}
-
 proof fn same_speeds_when_empty(a: Pacer, b: Pacer, speed: Ratio) {
   spec now = a.last_reading
 
@@ -264,80 +226,6 @@ proof fn same_speeds_when_empty(a: Pacer, b: Pacer, speed: Ratio) {
 
   prove a.held_at(now).top == 0 and b.held_at(now).top == 0
   pacer.same_speeds(a.settings.step, a.held_at(now), b.held_at(now), 0, speed)
-}
-
-proof fn discard_alike(
-  a: Pacer,
-  a_tally: Tally,
-  from_a: Discarded,
-  b: Pacer,
-  b_tally: Tally,
-  from_b: Discarded,
-  line: Timeline,
-  now: Int,
-) {
-  spec step = line.settings.step
-
-  require follows(a, line, a_tally), now >= a.last_reading, from_a.time(step).equals(a.held_at(now))
-  require follows(b, line, b_tally), now >= b.last_reading, from_b.time(step).equals(b.held_at(now))
-  require from_a.fraction.numerator < from_a.fraction.denominator
-  require from_b.fraction.numerator < from_b.fraction.denominator
-
-  claim a_tally.released + from_a.steps == b_tally.released + from_b.steps
-  claim from_a.fraction == from_b.fraction
-
-  discards_the_rest(a, line, a_tally, now, from_a)
-  discards_the_rest(b, line, b_tally, now, from_b)
-  exact.in_steps(
-    from_a.time(step),
-    from_a.steps,
-    from_a.fraction.exact(),
-    a_tally.released,
-    step.exact(),
-    line.counted_by(now),
-  )
-  exact.in_steps(
-    from_b.time(step),
-    from_b.steps,
-    from_b.fraction.exact(),
-    b_tally.released,
-    step.exact(),
-    line.counted_by(now),
-  )
-  ratio.same_time_same_steps(
-    a_tally.released + from_a.steps,
-    from_a.fraction,
-    b_tally.released + from_b.steps,
-    from_b.fraction,
-    step,
-    line.counted_by(now),
-  )
-}
-
-proof fn level_pacers_agree(a: Pacer, a_tally: Tally, b: Pacer, b_tally: Tally, line: Timeline) {
-  require follows(a, line, a_tally), follows(b, line, b_tally), a.last_reading == b.last_reading
-  claim a_tally.released + a.backlog == b_tally.released + b.backlog
-  claim a.fraction() == b.fraction()
-  claim if a.backlog == b.backlog { a.position() == b.position() }
-
-  spec step = line.settings.step
-  spec time = line.counted_by(a.last_reading)
-  exact.in_steps(a.held(), a.backlog, a.fraction().exact(), a_tally.released, step.exact(), time)
-  exact.in_steps(b.held(), b.backlog, b.fraction().exact(), b_tally.released, step.exact(), time)
-  ratio.same_time_same_steps(
-    a_tally.released + a.backlog,
-    a.fraction(),
-    b_tally.released + b.backlog,
-    b.fraction(),
-    step,
-    time,
-  )
-  if line.settings.recording is some(recording) and a.backlog == b.backlog {
-    // Their positions are whole laps apart, and both are in the recording.
-    spec laps = b_tally.wraps + b.early_wraps() - a_tally.wraps - a.early_wraps()
-    prove (a.position() else 0) - (b.position() else 0) == laps * recording.length
-    prove laps == 0
-  }
 }
 
 // Until a step comes out, a pacer still holds any fraction of one that it held before.
