@@ -1,10 +1,15 @@
 # pacer
-Turns irregular clock readings into whole simulation steps and a fraction of the next one. A game can
-drive its physics with the steps and smooth its drawing with the fraction, and a viewer can replay a
-recording in slow motion. Nothing is rounded, so it never drifts. It reads no clock itself: you pass
-in readings, as Ints, in ticks of any length.
+This Stet package lets a game or a replay move in steps of a fixed length, however unevenly its frames
+come. You tell a pacer what the clock reads, and it answers with how many whole steps to simulate and
+what fraction of the next one has elapsed. A game can drive its physics with the steps and smooth its
+drawing with the fraction, and a viewer can replay a recording in slow motion.
 
-Add this folder to your project with `stet add DIR local/pacer`, and then:
+Nothing is rounded, so it never drifts, and it's [proved](#whats-proved) that no time is lost or
+invented. It reads no clock itself: you pass in readings, as Ints, in ticks of any length.
+
+## Getting started
+In your project, run `stet add DIR local/pacer`, where DIR is this folder. Then save this program as
+src/main.stet, and run it with `stet run src/main.stet`. Its comments show what it prints.
 
 ```stet
 import local/pacer { Pacer, Ratio, Settings }
@@ -28,8 +33,12 @@ fn main() {
 ```
 
 In each frame, call `advance`, simulate `frame.steps` steps, and draw `frame.fraction.to_float()` of
-the way between your last two states. [demo/main.stet](demo/main.stet) does that on the real clock.
-The fraction is always less than 1, but its float is rounded, and can be 1.0.
+the way between your last two states. The fraction is always less than 1, but its float is rounded,
+and can be 1.0. To watch such a loop on the real clock, run `stet run demo/main.stet` in this folder.
+
+`max_steps` is the catch-up limit. Steps over it are dropped, as in the last frame above, unless
+[`max_backlog`](#settings) lets them wait for later frames. The steps that are waiting are the
+*backlog*, and the backlog plus the fraction is the *time held*.
 
 ## Playing a recording
 Give the settings a `Recording`, with its `length` in steps, and `repeats: true` if it shouldn't stop
@@ -75,9 +84,9 @@ fn main() {
 }
 ```
 
-**After a pause, resume, change of speed or switch, make a frame before drawing, even while paused.**
-The same reading will do. Those calls move the fraction on, but leave whole steps waiting for a frame,
-so without one the picture can jump back.
+**After `pause`, `resume`, `set_speed` or `set_repeating`, make a frame before drawing, even while
+paused.** The same reading will do. Those calls move the fraction on, but leave whole steps waiting for
+a frame, so without one the picture can jump back.
 
 - **The position** starts at 0. A frame moves it on by the steps issued and dropped, and not by those
   still waiting. The dropped steps are the oldest, so a frame's steps end at the position.
@@ -93,7 +102,8 @@ so without one the picture can jump back.
   away. There's still no position, and any other target is refused.
 
 ## Turning repeating on and off
-For a loop button, call `set_repeating` when it's pressed, and draw it from `is_repeating()`:
+A call of `set_repeating` turns repeating on or off, and this page calls that a *switch*. For a loop
+button, make one when it's pressed, and draw the button from `is_repeating()`:
 
 ```stet
 var pace = Pacer(0, Settings { step: Ratio(10), max_steps: 5, recording: Recording { length: 4 } })
@@ -111,9 +121,9 @@ by your last choice, which is also in `settings.recording`.
   for nothing. If it had finished, the position wraps to 0 at once, and the next frame reports that
   wrap, unless a seek comes first.
 - **Turned off,** it plays to the end of the lap that the switch's reading falls in, and finishes there.
-  Steps that came due before the switch still wrap, so a later frame can have `wraps`, and until then
-  a reading can still be `too_many_steps` ahead. If the switch's reading is exactly at an end, it has
-  just wrapped, and has a whole lap to go.
+  Steps that came due before the switch still wrap, even for many laps, so a later frame can have
+  `wraps`, and until then a reading can still be `too_many_steps` ahead. If the switch's reading is
+  exactly at an end, it has just wrapped, and has a whole lap to go.
 
 ## Calls
 | Call | What it does |
@@ -121,7 +131,7 @@ by your last choice, which is also in `settings.recording`.
 | `Pacer(now, settings)` | Starts counting from `now`, unpaused and at normal speed. |
 | `advance(now)` | Returns a `Frame`: the `steps` to simulate, the steps just `dropped`, the `fraction` of the next, and a recording's `wraps`. |
 | `pause(now)`, `resume(now)` | Stops or starts counting time at `now`. Doing either twice is harmless. |
-| `set_speed(now, speed)` | Scales the time after `now` by a `Ratio`, from zero up. A paused pacer stays paused. |
+| `set_speed(now, speed)` | Scales the time after `now` by a `Ratio`, from zero up. Zero holds time still, though it isn't a pause. A paused pacer stays paused. |
 | `set_repeating(now, repeats)` | Turns repeating on or off at `now`. Choosing what's already chosen is harmless. |
 | `seek(now, target)` | Jumps to a position. With no recording, the target has to be 0. Returns the time that it `Discarded`, as whole `steps` and a `fraction` of one. |
 | `reset_clock(now)` | Carries on from a clock that was reset, as if `now` were the moment of the last reading. |
@@ -189,9 +199,31 @@ never grows past it. Normal speed can always be represented. A seek clears the r
 reaching the end of a recording that stops.
 
 ## What's proved
-These hold for every setting, recording, reading, speed and target. The *time held* is the backlog
-plus the fraction.
+The compiler proves these for every setting, recording, reading, speed and target.
+[The details](#whats-proved-in-detail) give the exact terms and the exceptions.
 
+- No time is lost or invented. All the time that counts is issued as steps, still held, or reported as
+  dropped or discarded.
+- Until the limit bites, reading the clock often or seldom gives the same position, the same fraction,
+  and the same total of steps issued and discarded. The exceptions come from a call that's refused for
+  its reading, and from resetting the clock.
+- A frame never has more steps than your limit, and its fraction is at least 0 and less than 1.
+- The position never leaves the recording.
+- A call is refused just when the table of refusals says so, and then it changes nothing.
+- You can always go back to normal speed, and you can always throw a backlog away.
+- No call panics, given arguments that fit their types.
+
+## What's only tested
+Tests, and no proofs, cover the examples above and the demos, what each cure for a backwards clock
+costs, how a `Refusal` or a `Ratio` prints, and how a `Ratio` converts to a float. They also compare the
+pacer with a plain model on fractions of any size, for small and huge numbers.
+
+That a step is above zero, and that a `Count` or a `Positive` is in range, is checked as your program
+runs. Tests show that each of those mistakes panics.
+
+To check it all yourself, run `stet prove --thorough` and `stet test --thorough` in this folder.
+
+## What's proved, in detail
 **Time and frames**
 - No time is lost or invented. Over any series of calls, the time that counts equals the steps issued
   plus the time held, dropped and discarded by seeks. What counts is unpaused time, scaled by the speed
@@ -263,16 +295,6 @@ then their counts of wraps can differ too. And an extra reading can part them fo
   as it was, with no time held and no wraps to come from before them.
 - No call panics, given arguments that fit their types.
 
-The claims are in [proved.stet](proved.stet), [pacer.stet](pacer.stet) and [ratio.stet](ratio.stet).
-They rely on the standard library's claims, such as those of `gcd`.
-
-## What's checked at run time
-- That a step is above zero, and that a `Count` or a `Positive` is in range. Tests show that each
-  mistake panics.
-
-## What's only tested
-- The examples above, and the demo.
-- What each cure for a backwards clock costs.
-- How a `Refusal` or a `Ratio` prints, and how a `Ratio` converts to a float.
-
-The tests include a comparison with a plain model on fractions of any size, for small and huge numbers.
+The claims about single calls are in [pacer.stet](pacer.stet) and [ratio.stet](ratio.stet), and
+[terms.stet](terms.stet) defines their terms. The laws about whole sessions are in
+[proved.stet](proved.stet). They all rely on the standard library's claims, such as those of `gcd`.

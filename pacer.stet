@@ -35,8 +35,9 @@ pub data Settings {
   step: Ratio,
   // The catch-up limit, which is the most steps that one frame may have.
   max_steps: Positive,
-  // How many steps over the limit may carry over to later frames. The rest are dropped. A pause,
-  // a speed and a switch all act behind the steps that are waiting, unless a seek discards those.
+  // How many steps over the limit may carry over to later frames. The rest are dropped. A pause, a
+  // speed and `set_repeating` all act behind the steps that are waiting, unless a seek discards
+  // those.
   max_backlog: Count = 0,
   // Without one, the pacer has no position and never ends.
   recording: Recording? = none,
@@ -156,7 +157,8 @@ pub fn Pacer.new(now: Int, settings: Settings) -> Pacer {
 }
 
 // How much of the next step had elapsed at the last reading. After a pause, resume, change of speed
-// or switch, whole steps may be waiting before it, so call `advance` before you draw with it.
+// or `set_repeating`, whole steps may be waiting before it, so call `advance` before drawing with
+// it.
 pub fn Pacer.fraction(self) -> Ratio {
   claim result.numerator < result.denominator
   claim @held().equals(whole(@backlog).plus(result.exact()).times(@settings.step.exact()))
@@ -302,7 +304,8 @@ pub fn Pacer.set_speed(edit self, now: Int, speed: Ratio) fails Refusal {
 }
 
 // Chooses whether the recording wraps at the ends that it reaches after `now`. If it's turned off,
-// steps that came due before then still wrap as `advance` issues them.
+// steps that came due before then still wrap as `advance` issues them. The claims call this a
+// switch.
 pub fn Pacer.set_repeating(edit self, now: Int, repeats: Bool) fails Refusal {
   claim succeeds == ((old self).refusal_of(:set_repeating(repeats), now) is none)
   claim if fails refusal {
