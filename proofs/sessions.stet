@@ -8,7 +8,6 @@ proof fn starts_to_follow(subject: Pacer, line: Timeline) {
   require subject.owed() == 0, line.laps == 0
   claim follows(subject, line, Tally {})
 
-  prove accounted(subject, 0).top == 0
   prove line.counted_by(line.reading).top == 0
 }
 
