@@ -111,17 +111,14 @@ pub type Pacer {
   claim @rate * @speed.denominator == @settings.step.denominator * @scale * @speed.numerator
   claim @scale <= finest_scale(@settings.step)
 
-  // The position is only at the length when the recording has finished. A frame has then reported
-  // every wrap, so there's never more than one early wrap.
+  // The position is only at the length when the recording has finished.
   claim if @settings.recording is some(recording) {
     @playhead < recording.length
-      or (@playhead == recording.length
-        and not recording.repeats
-        and @laps_left == 0
-        and not @has_early_wrap)
-  } else {
-    not @has_early_wrap
+      or (@playhead == recording.length and not recording.repeats and @laps_left == 0)
   }
+
+  // The position stays at 0 until a frame reports an early wrap, so there's never a second one.
+  claim if @has_early_wrap { @settings.recording is not none and @playhead == 0 }
 
   claim if @settings.recording is some(recording) and not recording.repeats {
     // Where the waiting steps take the position, and where it stops, if it's never wrapped.
