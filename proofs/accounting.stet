@@ -89,8 +89,16 @@ internal proof fn readable_in_parts(start: Pacer, now: Int) {
     spec left = recording.length - start.into_last_lap()
     spec step = start.settings.step
     compares_in_parts(start, now, left)
-    exact.ints_keep_order_when_scaled(left, 1 << 63, step.numerator * start.scale)
-    exact.ints_keep_order_when_scaled(left, 1 << 63, step.numerator * step.denominator)
+    if start.parts_by(now) < left * step.numerator * start.scale {
+      // The end cuts nothing off.
+      prove start.held_at(now) == start.held().plus(start.earned_by(now))
+    } else {
+      // It holds just the steps that are left.
+      prove start.held_at(now) == whole(left).times(step.exact())
+      exact.ints_keep_order_when_scaled(left, 1 << 63, step.numerator * start.scale)
+      exact.ints_keep_order_when_scaled(left, 1 << 63, step.numerator * step.denominator)
+      prove start.can_read(now) == (left < 1 << 63)
+    }
   }
 }
 
@@ -115,9 +123,12 @@ proof fn compares_in_parts(start: Pacer, now: Int, steps: Int) {
   claim total.is_less_than(whole(steps).times(step.exact()))
     == (start.parts_by(now) < steps * step.numerator * start.scale)
 
-  exact.ints_keep_order_when_scaled(
-    start.parts_by(now),
-    steps * step.numerator * start.scale,
-    start.speed.denominator * step.denominator,
-  )
+  // Both sides of the comparison are counts of parts, times the same factor.
+  spec factor = start.speed.denominator * step.denominator
+  spec limit = whole(steps).times(step.exact())
+  spec parts = steps * step.numerator * start.scale
+  prove total.top == start.parts_by(now) * start.speed.denominator
+    and total.top * limit.bottom == start.parts_by(now) * factor
+    and limit.top * total.bottom == parts * factor
+  exact.ints_keep_order_when_scaled(start.parts_by(now), parts, factor)
 }
