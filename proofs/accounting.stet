@@ -130,5 +130,7 @@ proof fn compares_in_parts(start: Pacer, now: Int, steps: Int) {
   prove total.top == start.parts_by(now) * start.speed.denominator
     and total.top * limit.bottom == start.parts_by(now) * factor
     and limit.top * total.bottom == parts * factor
+
+  // That factor is positive, so it doesn't change which is less.
   exact.ints_keep_order_when_scaled(start.parts_by(now), parts, factor)
 }
